@@ -1,0 +1,68 @@
+// plates --listen HOST:PORT --gym FILE
+//
+// A UDP server that tells a barbell class which plates to load. README.md has the protocol.
+import addr
+import cli
+import net
+import serving
+import settings
+import tasks
+import server/config
+import ./commands
+import ./gym { Gym }
+import ./requests
+
+// Beyond this many, requests wait in the socket's buffer, and are dropped once that's full.
+const max_requests_at_once = 128
+
+data Options is cli.Cli {
+  listen: net.Address,  // where the displays send their requests
+  gym: cli.File,        // a JSON file of the gym's plates and stations
+}
+
+data Datagram { sender: net.Peer, bytes: List<u8> }
+
+fn next_datagram(socket: net.Socket) -> tasks.Next<Datagram> {
+  var bytes = List<u8>()
+  match Udp.receive(socket, edit bytes, requests.max_size) {
+    :ok(_, sender) => :ok(Datagram { sender, bytes })
+    :refused | :timed_out => :not_yet
+    :closed | :canceled | :malformed => :done
+  }
+}
+
+// A reply is larger than its request, and a sender's address can be forged. So if we answered the
+// internet, the server could be used to flood someone there.
+fn is_local(address: addr.Addr) -> Bool { address.scope() is :loopback | :private | :link_local }
+
+fn handle_datagram(socket: net.Socket, gym: Gym, datagram: Datagram) {
+  sender = datagram.sender.endpoint() else return
+  if not is_local(sender.address) { return }
+  reply = commands.respond(gym, datagram.bytes) else return
+
+  // If the reply is lost, the display sends its request again.
+  _ = Udp.reply(socket, datagram.sender, reply)
+}
+
+// Returns true if it was canceled, and false if the socket failed.
+fn serve(socket: net.Socket, gym: Gym) -> Bool {
+  tasks.workers<Datagram>(
+    max_tasks: max_requests_at_once,
+    limits: tasks.request_limits,
+    () => next_datagram(socket),
+    datagram => handle_datagram(socket, gym, datagram),
+  )
+  tasks.is_canceled()
+}
+
+// The exit code is 2 for a bad option or gym file, and 1 for any other failure.
+fn main() {
+  options = cli.read<Options>("plates")
+  gym = settings.json_file<Gym>(options.gym.path())
+  _serving = serving.begin()
+  socket = net.listen_udp(options.listen.host, options.listen.port)
+  Console.line("listening on {options.listen}")
+  was_told_to_stop =
+    tasks.cancel_when(() => serve(socket, gym), () => { _ = Signal.wait_for_term() })
+  if not was_told_to_stop { fail config.exit_error(1, "the socket failed") }
+}
