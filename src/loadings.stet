@@ -1,0 +1,99 @@
+// Finds the sets of plates that make up a weight. Taking the heaviest plate first isn't enough,
+// since with one 20 and two 15s, only the 15s make 30.
+//
+// A `load` here is the weight of the plates at one end of a bar, in hundredths.
+import ./gym { max_plate_kinds }
+import ./stacks { max_plates }
+import ./weights { Weight }
+
+// A set may have this many more plates than the smallest one that makes its load. Without a limit,
+// a station would save changes by piling on the small plates that other stations need.
+pub const max_spare_plates = 2
+
+// A load is offered in at most this many ways, which bounds the planner's work.
+const max_loadings = 256
+
+const impossible: u8 = max_plates + 1
+
+pub data Pairs { weight: Weight, count: Size }
+
+// How many plates of each kind are at one end, in no particular order. A kind is a position in a
+// Loader's `supply`.
+pub type Loading = [u8; max_plate_kinds]
+
+pub const no_plates: Loading = [0; max_plate_kinds]
+
+pub type Loader {
+  pub readonly supply: List<Pairs>,  // lightest first
+
+  // `fewest[kinds][load]` is the fewest plates that make `load` from that many of the lightest
+  // kinds.
+  fewest: List<List<u8>>,
+}
+
+// The Loader can answer for any load up to `max_load`.
+pub fn Loader.new(free: [Pairs], max_load: Size) -> Loader {
+  require free.size <= max_plate_kinds
+
+  supply = free.sorted_by(pairs => pairs.weight)
+  var fewest: List<List<u8>> = [List.filled(max_load + 1, impossible)]
+  fewest[0][0] = 0
+  for kind, pairs in supply { fewest.push(with_kind(fewest[kind], pairs)) }
+
+  Loader { supply, fewest }
+}
+
+// Returns the row of `fewest` that follows `lighter`.
+fn with_kind(lighter: [u8], pairs: Pairs) -> List<u8> {
+  var row = copy lighter
+  for count in 1..=min(pairs.count, max_plates) {
+    added = count * pairs.weight.units
+    for load in added..row.size {
+      row[load] = min(row[load], lighter[load - added] + u8(count))
+    }
+  }
+
+  row
+}
+
+// Returns the heaviest load that can be made and isn't over `limit`.
+pub fn Loader.heaviest(self, limit: Size) -> Size {
+  @fewest[@supply.size][..limit + 1].find_last_where(plates => plates != impossible)
+    else panic("a load of 0 takes no plates")
+}
+
+// Returns the ways to make `load`, with the smallest sets first.
+pub fn Loader.loadings(self, load: Size) -> List<Loading> {
+  smallest = Int(@fewest[@supply.size][load])
+  var found = List<Loading>()
+  for size in smallest..=min(smallest + max_spare_plates, max_plates) {
+    @collect(edit found, no_plates, @supply.size, load, size)
+  }
+
+  found
+}
+
+// Finds the ways to add exactly `size` plates of the lightest `kinds` to `chosen`, such that they
+// weigh `load`.
+fn Loader.collect(
+  self,
+  edit found: List<Loading>,
+  chosen: Loading,
+  kinds: Int,
+  load: Int,
+  size: Int,
+) {
+  if found.size == max_loadings or @fewest[kinds][load] > size { return }
+  if load == 0 {
+    if size == 0 { found.push(chosen) }
+    return
+  }
+
+  kind = kinds - 1
+  Pairs { weight, count: free } = @supply[kind]
+  for count in reverse 0..=min(min(free, size), load / weight.units) {
+    var next = chosen
+    next[kind] = u8(count)
+    @collect(edit found, next, kind, load - count * weight.units, size - count)
+  }
+}
