@@ -1,0 +1,194 @@
+// Chooses a lifting order and a stack for each turn, so that few plates are moved.
+//
+// For each subset of the round's loads, it keeps the cheapest routes that cover just those loads,
+// and extends them by one turn at a time. So its work is bounded, but it can miss the best plan.
+import ./loadings { Loader, Loading, Pairs, no_plates }
+import ./stacks { Stack }
+import ./weights { Weight }
+
+pub const max_lifters = 8
+
+// The subsets share this many routes equally, so a small group is searched more thoroughly.
+const max_routes = 4096
+
+// `lifter` is a position in the round's list of lifters.
+pub data Turn { lifter: Size, stack: Stack }
+
+// Routes compare by the plates that they move, then by those that they keep from other stations,
+// and then by those that they leave on the bar.
+data Cost is Ordered { moved: Int, held: Int, left_on: Int }
+
+// Some turns of a round. Plates that go on together aren't given an order until a later turn takes
+// some of them off, so that those can be put on the outside.
+data Route {
+  cost: Cost,
+  held: Loading,          // the most of each kind that has been on the bar
+  layers: List<Loading>,  // the bar now, where each layer includes all that are inside it
+  last: Link?,            // none before the first turn
+}
+
+// A route's last turn is for `loads[load]`. It leaves `kept` plates in place, from the route that's
+// at `previous` among those without that load.
+data Link { load: Size, previous: Size, kept: Size }
+
+// Gives each lifter the heaviest weight that `free` can make without going over their target.
+// `start` is on the bar, and its plates are among the free ones.
+pub fn plan(bar: Weight, start: Stack, free: [Pairs], targets: [Weight]) -> List<Turn> {
+  require targets.size <= max_lifters, targets.all(target => target >= bar)
+
+  limits = targets.map(target => (target - bar).units / 2)
+  loader = Loader(free, limits.max() else return [])
+  lifter_loads = limits.map(limit => loader.heaviest(limit))
+
+  // Lifters with the same load go one after another, so the search needs each load only once.
+  var loads = lifter_loads.sorted()
+  loads.dedup()
+
+  first = starting_route(loader.supply, start)
+  routes = search(first, loads.map(load => choices(loader, first, load)))
+
+  var turns = List<Turn>()
+  for (load, stack) in cheapest_stacks(loader.supply, routes) {
+    for lifter, lifter_load in lifter_loads {
+      if lifter_load == loads[load] { turns.push(Turn { lifter, stack }) }
+    }
+  }
+
+  turns
+}
+
+// The plates that are already on have their order, so each is a layer.
+fn starting_route(supply: [Pairs], start: Stack) -> Route {
+  var on_bar = no_plates, layers = List<Loading>()
+  layers.push(on_bar)
+  for plate in start {
+    kind = supply.find_where(pairs => pairs.weight == plate)
+      else panic("a station's own plates are free for it")
+    on_bar[kind] += 1
+    layers.push(on_bar)
+  }
+
+  Route {
+    cost: Cost { moved: 0, held: start.size, left_on: start.size },
+    held: on_bar,
+    layers,
+    last: none,
+  }
+}
+
+// Plates that are already on and make the load can stay, however many they are.
+fn choices(loader: Loader, first: Route, load: Size) -> List<Loading> {
+  var found = loader.loadings(load)
+  for layer in first.layers {
+    var total = 0
+    for kind, pairs in loader.supply { total += layer[kind] * pairs.weight.units }
+
+    if total == load { found.push_unique(layer) }
+  }
+
+  found
+}
+
+// Returns the routes for each subset of the loads, cheapest first. A subset's number has a bit for
+// each of its loads.
+fn search(first: Route, choices_by_load: [List<Loading>]) -> List<List<Route>> {
+  subsets = 1 << choices_by_load.size
+  width = max_routes / subsets
+  var routes: List<List<Route>> = [[first]]
+  for subset in 1..subsets {
+    var best = List<Route>()
+
+    // A tie goes to the route that's found first, so the heavier load comes last.
+    for load, load_choices in reverse choices_by_load {
+      if (subset & (1 << load)) == 0 { continue }
+      for previous, route in routes[subset - (1 << load)] {
+        for loading in load_choices {
+          kept = route.can_keep(loading)
+          cost = route.cost_after(kept, loading)
+          if best.size == width and cost >= best[width - 1].cost { continue }
+          link = Link { load, previous, kept: size(kept) }
+          best.insert(
+            best.partition_point(other => other.cost <= cost),
+            route.extended(kept, loading, cost, link),
+          )
+          best.truncate(width)
+        }
+      }
+    }
+
+    routes.push(best)
+  }
+
+  routes
+}
+
+// Returns the plates that can stay on when the bar changes to `next`. Those are the layers that it
+// includes whole, and whatever it includes of the first one that it doesn't.
+fn Route.can_keep(self, next: Loading) -> Loading {
+  for layer in @layers {
+    kept = common(layer, next)
+    if kept != layer { return kept }
+  }
+
+  @layers[@layers.size - 1]
+}
+
+fn Route.cost_after(self, kept: Loading, next: Loading) -> Cost {
+  removed = @cost.left_on - size(kept)
+  added = size(next) - size(kept)
+  Cost {
+    moved: @cost.moved + removed + added,
+    held: size(either(@held, next)),
+    left_on: size(next),
+  }
+}
+
+fn Route.extended(self, kept: Loading, next: Loading, cost: Cost, last: Link) -> Route {
+  var layers = @layers.filter(layer => common(layer, kept) == layer)
+  layers.push_unique(kept)
+  layers.push_unique(next)
+  Route { cost, held: either(@held, next), layers, last }
+}
+
+// Returns the turns of the cheapest whole route, each as a load's position and a stack. It works
+// backward, since each turn decides the order of the plates that it keeps from the one before.
+fn cheapest_stacks(supply: [Pairs], routes: [List<Route>]) -> List<(Size, Stack)> {
+  var turns = List<(Size, Stack)>(), inner = List<Weight>(), subset = routes.size - 1, position = 0
+  while routes[subset][position].last is some(link) {
+    stack = arrange(supply, inner, routes[subset][position].layers)
+    turns.push((link.load, stack))
+    inner = stack[..link.kept]
+    subset -= 1 << link.load
+    position = link.previous
+  }
+
+  turns.reversed()
+}
+
+// Adds the rest of each layer to `inner`, with its heavier plates first.
+fn arrange(supply: [Pairs], inner: [Weight], layers: [Loading]) -> Stack {
+  var stack = copy inner
+  for layer in layers {
+    for kind, pairs in reverse supply {
+      while stack.count(plate => plate == pairs.weight) < layer[kind] { stack.push(pairs.weight) }
+    }
+  }
+
+  stack
+}
+
+fn size(loading: Loading) -> Size { loading.sum(count => Int(count)) }
+
+fn common(a: Loading, b: Loading) -> Loading {
+  var result = a
+  for kind, count in b { result[kind] = min(a[kind], count) }
+
+  result
+}
+
+fn either(a: Loading, b: Loading) -> Loading {
+  var result = a
+  for kind, count in b { result[kind] = max(a[kind], count) }
+
+  result
+}

@@ -1,0 +1,125 @@
+import random
+
+fn supply(counts: [(Weight, Size)]) -> List<Pairs> {
+  counts.map(((weight, count)) => Pairs { weight, count })
+}
+
+const plenty = supply([(20, 3), (15, 2), (10, 3), (5, 3), (2.5, 2), (1.25, 2)])
+
+fn turn(lifter: Size, stack: Stack) -> Turn { Turn { lifter, stack } }
+
+test "lifters go from light to heavy on an empty bar, and from heavy to light on a loaded one" {
+  expect plan(20, [], plenty, [100, 60, 110])
+    == [turn(1, [20]), turn(0, [20, 20]), turn(2, [20, 20, 5])]
+  expect plan(20, [20, 20, 5], plenty, [100, 60, 110])
+    == [turn(2, [20, 20, 5]), turn(0, [20, 20]), turn(1, [20])]
+}
+
+test "a heavy plate goes outside a light one if that saves a change" {
+  expect plan(20, [], plenty, [65, 25]) == [turn(1, [2.5]), turn(0, [2.5, 20])]
+}
+
+test "lifters with the same weight go together, in the order that they were sent" {
+  expect plan(20, [], plenty, [60, 20, 60]) == [turn(1, []), turn(0, [20]), turn(2, [20])]
+}
+
+test "a target that can't be made gets the nearest weight below it" {
+  expect plan(20, [], plenty, [62.49]) == [turn(0, [20])]
+  expect plan(20, [], supply([(20, 1), (5, 0)]), [200, 59]) == [turn(1, []), turn(0, [20])]
+}
+
+test "small plates aren't piled on, but a bar that's already right is left alone" {
+  free = supply([(20, 1), (5, 4)])
+  expect plan(20, [5, 5], free, [50]) == [turn(0, [5, 5, 5])]
+  expect plan(20, [5, 5, 5], free, [60]) == [turn(0, [20])]
+  expect plan(20, [5, 5, 5, 5], free, [60]) == [turn(0, [5, 5, 5, 5])]
+}
+
+// ## A slow model
+
+// Returns the fewest moves that take the bar through all of `loads`, by trying every way to add or
+// remove one plate at a time. A lifter accepts a stack that `is_allowed`.
+fn fewest_moves(
+  start: [Weight],
+  free: [Pairs],
+  loads: [Int],
+  is_allowed: fn([Weight]) -> Bool,
+) -> Int {
+  var seen = Set<(List<Weight>, List<Int>)>(), moves = 0
+  var reached: List<(List<Weight>, List<Int>)> = [(copy start, copy loads)]
+  loop {
+    var next = List<(List<Weight>, List<Int>)>()
+    for (stack, waiting) in reached {
+      load = load_of(stack)
+      left = waiting.filter(other => other != load or not is_allowed(stack))
+      heaviest = left.max() else return moves
+      if not seen.add((stack, left)) { continue }
+      if not stack.is_empty() { next.push((stack[..stack.size - 1], left)) }
+      for pairs in free {
+        has_spare = stack.count(plate => plate == pairs.weight) < pairs.count
+        if has_spare and load + pairs.weight.units <= heaviest {
+          next.push((stack + [pairs.weight], left))
+        }
+      }
+    }
+
+    reached = next
+    moves += 1
+  }
+}
+
+fn load_of(stack: [Weight]) -> Int { stack.sum(plate => plate.units) }
+
+// Returns each load that `free` can make, with the fewest plates that do so.
+fn smallest_sizes(free: [Pairs]) -> Map<Int, Int> {
+  var sizes = Map.of_pairs([(0, 0)])
+  for pairs in free {
+    for _ in 0..pairs.count {
+      for load, plates in copy sizes {
+        more = load + pairs.weight.units
+        sizes[more] = min(plates + 1, sizes.get(more) else plates + 1)
+      }
+    }
+  }
+
+  sizes
+}
+
+// Plans a random round, checks it against the model, and returns how many moves it wasted.
+fn wasted_moves(edit rng: random.Rng, lifters: Size) -> Int {
+  free = plenty.map(pairs => Pairs { ..pairs, count: rng.below(pairs.count + 1) })
+  var shuffled = free.flat_map(pairs => List.filled(pairs.count, pairs.weight))
+  rng.shuffle(edit shuffled)
+  start: Stack = shuffled.first_items(rng.below(5))
+  targets = List.filled_by(lifters, _ => Weight.units(2000 + 125 * rng.below(64)))
+
+  sizes = smallest_sizes(free)
+  loads = targets.map(target => {
+    sizes.keys().filter(load => 2000 + 2 * load <= target.units).max() else panic("0 is a load")
+  })
+
+  turns = plan(20, start, free, targets)
+  expect turns.map(planned => planned.lifter).sorted() == List.filled_by(lifters, i => i)
+  var moves = 0, on_bar = copy start
+  for planned in turns {
+    expect load_of(planned.stack) == loads[planned.lifter]
+    expect free.all(pairs => planned.stack.count(plate => plate == pairs.weight) <= pairs.count)
+    change = stacks.change(on_bar, planned.stack)
+    moves += change.remove.size + change.add.size
+    on_bar = planned.stack
+  }
+
+  moves - fewest_moves(start, free, loads, stack => {
+    is_tidy = sizes.get(load_of(stack)) is some(smallest) and stack.size <= smallest + 2
+    is_tidy or start.first_items(stack.size).sorted() == stack.sorted()
+  })
+}
+
+test "a plan nearly always has the fewest moves, and is never far off" {
+  set_time_limit(120s)
+  lifters = each(1..=max_lifters)
+  var rng = random.new(1)
+  wasted = List.filled_by(100, _ => wasted_moves(edit rng, lifters))
+  expect wasted.all(moves => 0 <= moves <= 3)
+  expect wasted.count(moves => moves == 0) >= 95
+}
