@@ -14,6 +14,8 @@ pub fn loaded_weight(bar: Weight, stack: Stack) -> Amount {
   bar + Amount.units(stack.sum(plate => plate.units)) * 2
 }
 
+pub fn count(stack: Stack, weight: Weight) -> Size { stack.count(plate => plate == weight) }
+
 // What to do at each end of the bar. Both lists are in the order that the plates are handled.
 pub data Change { remove: List<Weight>, add: List<Weight> }
 
