@@ -1,0 +1,50 @@
+import ./gym { Plates }
+import ./rounds { Lifter }
+import ./weights { Amount }
+
+// There's one pair of 20s, and one pair of 10s with an odd one over.
+fn small_floor() -> Floor {
+  Floor(Gym {
+    plates: [Plates { weight: 20, count: 2 }, Plates { weight: 10, count: 3 }],
+    stations: [gym.Station { name: "a", bar: 20 }, gym.Station { name: "b", bar: 20 }],
+  })
+}
+
+// Plans a round for one lifter, and returns the weight that she gets.
+fn Floor.lift(edit self, station: Name, number: RoundNumber, target: Weight) -> Amount {
+  @plan(station, number, [Lifter { name: "ann", target }]).instruction(0).weight
+}
+
+test "a station can't use another's plates, or an odd plate" {
+  var floor = small_floor()
+  expect floor.lift("a", 1, 60) == 60
+  expect floor.lift("b", 1, 60) == 40
+}
+
+test "plates that come off in one round are free once the station starts the next" {
+  var floor = small_floor()
+  expect floor.lift("a", 1, 60) == 60
+  expect floor.lift("a", 2, 20) == 20
+  expect floor.lift("b", 1, 60) == 40
+  expect floor.lift("a", 3, 20) == 20
+  expect floor.lift("b", 2, 60) == 60
+}
+
+test "a repeated request gets the same plan, even if more plates have become free" {
+  var floor = small_floor()
+  expect floor.lift("a", 1, 60) == 60
+  expect floor.lift("b", 1, 60) == 40
+  for number in [u32(2), 3] { expect floor.lift("a", number, 20) == 20 }
+  expect floor.lift("b", 1, 60) == 40
+}
+
+test "a request that can't be followed is refused, and changes nothing" {
+  var floor = small_floor()
+  expect floor.lift("a", 5, 60) == 60
+  before = copy floor
+  expect floor.lift("z", 6, 60) fails :unknown_station
+  expect floor.lift("a", 4, 60) fails :stale(5)
+  expect floor.lift("a", 5, 40) fails :changed
+  expect floor.lift("a", 6, 19.99) fails :under_bar("ann", 20)
+  expect floor == before
+}
