@@ -25,10 +25,8 @@ pub type Refusal =
   | changed                               // The round was planned for other lifters or targets.
   | under_bar(lifter: Name, bar: Weight)  // Even the empty bar is over this lifter's target.
 
-pub fn Floor.new(gym: Gym) -> Floor {
-  stations = gym.stations.map(each => Station { name: each.name, bar: each.bar, activity: :idle })
-  Floor { stock: gym.plates, stations }
-}
+// A floor has no plates or stations until it's refitted.
+pub fn Floor.new() -> Floor { Floor {} }
 
 fn Station.pairs_held(self, weight: Weight) -> Size {
   claim result <= stacks.max_plates
@@ -99,4 +97,30 @@ pub fn Floor.plan(edit self, name: Name, number: RoundNumber, lifters: Lifters) 
 
   @stations[at] = planned
   round
+}
+
+// Why a gym's file can't be taken up yet.
+pub type Misfit = station_in_use(Name) | plates_in_use(Weight)
+
+// Takes up the gym's plates and stations, and keeps the rounds that are under way.
+pub fn Floor.refit(edit self, equipment: Gym) fails Misfit {
+  for station in @stations {
+    is_kept = equipment.stations.has(gym.Station { name: station.name, bar: station.bar })
+    if station.activity is :lifting(_) and not is_kept { fail :station_in_use(station.name) }
+  }
+
+  stations: Stations = equipment.stations.map(listed => {
+    activity = @stations.first_where(station => station.name == listed.name)?.activity else :idle
+    Station { name: listed.name, bar: listed.bar, activity }
+  })
+
+  for plates in equipment.plates {
+    if 2 * pairs_held(stations, plates.weight) > plates.count { fail :plates_in_use(plates.weight) }
+  }
+
+  if stations.first_where(station => not station.uses_only(equipment.plates)) is some(station) {
+    fail :station_in_use(station.name)
+  }
+
+  self = Floor { stock: equipment.plates, stations }
 }

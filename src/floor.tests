@@ -3,11 +3,15 @@ import ./rounds { Lifter }
 import ./weights { Amount }
 
 // There's one pair of 20s, and one pair of 10s with an odd one over.
+const small_gym = Gym {
+  plates: [Plates { weight: 20, count: 2 }, Plates { weight: 10, count: 3 }],
+  stations: [gym.Station { name: "a", bar: 20 }, gym.Station { name: "b", bar: 20 }],
+}
+
 fn small_floor() -> Floor {
-  Floor(Gym {
-    plates: [Plates { weight: 20, count: 2 }, Plates { weight: 10, count: 3 }],
-    stations: [gym.Station { name: "a", bar: 20 }, gym.Station { name: "b", bar: 20 }],
-  })
+  var floor = Floor()
+  floor.refit(small_gym)
+  floor
 }
 
 // Plans a round for one lifter, and returns the weight that she gets.
@@ -46,5 +50,37 @@ test "a request that can't be followed is refused, and changes nothing" {
   expect floor.lift("a", 4, 60) fails :stale(5)
   expect floor.lift("a", 5, 40) fails :changed
   expect floor.lift("a", 6, 19.99) fails :under_bar("ann", 20)
+  expect floor == before
+}
+
+test "new plates and stations are taken up, and a round that's under way keeps its plates" {
+  var floor = small_floor()
+  expect floor.lift("a", 1, 60) == 60
+  floor.refit(Gym {
+    plates: [Plates { weight: 5, count: 2 }, Plates { weight: 20, count: 2 }],
+    stations: [gym.Station { name: "c", bar: 15 }, gym.Station { name: "a", bar: 20 }],
+  })
+
+  expect floor.lift("c", 1, 100) == 25
+  expect floor.lift("a", 1, 60) == 60
+  expect floor.lift("b", 1, 60) fails :unknown_station
+}
+
+test "plates, bars and stations that are in use can't be taken away" {
+  var floor = small_floor()
+  expect floor.lift("a", 1, 60) == 60
+  before = copy floor
+  expect floor.refit(Gym {
+    ..small_gym,
+    plates: [Plates { weight: 20, count: 1 }],
+  }) fails :plates_in_use(20)
+
+  expect floor.refit(Gym { ..small_gym, plates: [] }) fails :station_in_use("a")
+  expect floor.refit(Gym { ..small_gym, stations: [] }) fails :station_in_use("a")
+  expect floor.refit(Gym {
+    ..small_gym,
+    stations: [gym.Station { name: "a", bar: 15 }],
+  }) fails :station_in_use("a")
+
   expect floor == before
 }
