@@ -1,5 +1,7 @@
 // These tests run the real main on a simulated network, disk and clock.
-import server/scenarios { checkpoint, send_sigterm, udp_connect_to, write_bytes }
+import server/scenarios {
+  checkpoint, power_loss, send_sigterm, set_disk_fault, start, udp_connect_to, write_bytes,
+}
 
 with scenarios
 
@@ -14,7 +16,10 @@ fn with_server(scenario: fn()) {
   scenarios.run(
     main,
     settings: ["--listen", "127.0.0.1:8090", "--gym", "gym.json"],
-    files: [("gym.json", small_gym)],
+    files: [
+      ("gym.json", small_gym),
+      ("smaller.json", small_gym.replace(`"count": 4`, `"count": 3`)),
+    ],
     scenario,
   )
 }
@@ -25,10 +30,98 @@ fn send(request: Str, display: Str = "display") -> List<Text> {
   write_bytes(display, request, 5s).bytes().utf8_lossy().lines().map(line => Text(line))
 }
 
-test "the stock is listed" {
+test "a station is told who lifts when, and what to change for each turn" {
   with_server(() => {
-    expect send("stock\n")
-      == ["inventory", "plate 20 owned=4", "plate 10 owned=3", "plate 2.5 owned=2"]
+    expect send("plan a 1 ann=100 bo=60 cy=107.5") == [
+      "round a 1 bar=20",
+      "turn bo target=60 weight=60 exact remove=- add=20 stack=20",
+      "turn ann target=100 weight=100 exact remove=- add=20 stack=20,20",
+      "turn cy target=107.5 weight=105 SUBSTITUTE remove=- add=2.5 stack=20,20,2.5",
+    ]
+    expect send("plan a 2 ann=80")
+      == ["round a 2 bar=20", "turn ann target=80 weight=80 exact remove=2.5,20 add=10 stack=20,10"]
+  })
+}
+
+test "the stock shows which plates are free, and which stations hold the rest" {
+  with_server(() => {
+    _ = send("plan c 4 ann=75")
+    expect send("stock\n") == [
+      "inventory",
+      "plate 20 owned=4 free=2",
+      "plate 10 owned=3 free=1",
+      "plate 2.5 owned=2 free=2",
+      "busy c 4",
+    ]
+  })
+}
+
+test "a refusal names its request and says why" {
+  with_server(() => {
+    _ = send("plan a 2 ann=60")
+    expect send("plan z 1 ann=60") == ["refused z 1 unknown-station"]
+    expect send("plan a 1 ann=60") == ["refused a 1 stale latest=2"]
+    expect send("plan a 2 ann=65") == ["refused a 2 changed"]
+    expect send("plan a 3 ann=60 bo=15") == ["refused a 3 under-bar lifter=bo bar=20"]
+  })
+}
+
+// All of the gym's pairs add up to 105.
+fn ask_for_everything(station: Str) -> List<Text> { send("plan {station} 1 ann=125", station) }
+
+fn got_everything(reply: [Text]) -> Bool { reply.any(line => line.ends_with("stack=20,20,10,2.5")) }
+
+fn got_nothing(reply: [Text]) -> Bool { reply.any(line => line.ends_with("stack=-")) }
+
+test "when stations ask for the same plates at once, only one gets them" {
+  with_server(() => {
+    plans =
+      simulate(only: [], () => tasks.map(["a", "b", "c"], station => ask_for_everything(station)))
+    expect plans.count(plan => got_everything(plan)) == 1
+    expect plans.count(plan => got_nothing(plan)) == 2
+  })
+}
+
+test "a power failure doesn't lose a plan, or what's on the bar" {
+  with_server(() => {
+    plan = ask_for_everything("a")
+    power_loss()
+    start([])
+    expect got_nothing(ask_for_everything("b"))
+    expect ask_for_everything("a") == plan
+    expect send("plan a 2 ann=120")[1].ends_with("remove=2.5 add=- stack=20,20,10")
+  })
+}
+
+test "whatever fails, plates that a station was told to load go to nobody else" {
+  with_server(() => {
+    first = simulate(() => ask_for_everything("a"))
+    rival = ask_for_everything("b")
+    again = ask_for_everything("a")
+    if got_everything(first) { expect again == first }
+    expect (got_everything(again) and got_nothing(rival))
+      or (got_nothing(again) and got_everything(rival))
+  })
+}
+
+test "a plan that can't be saved isn't given out, but one that was saved still is" {
+  with_server(() => {
+    plan = send("plan a 1 ann=60")
+    set_disk_fault(:full)
+    expect send("plan a 2 ann=100") == ["retry a 2"]
+    expect send("plan a 1 ann=60") == plan
+    set_disk_fault(:ok)
+    expect send("plan a 2 ann=100")[0] == "round a 2 bar=20"
+  })
+}
+
+test "the server won't start with a gym that lacks plates that are in use" {
+  with_server(() => {
+    _ = ask_for_everything("a")
+    send_sigterm()
+    since = checkpoint()
+    start(["--listen", "127.0.0.1:8090", "--gym", "smaller.json"])
+    expect since.exit_codes() == [2]
   })
 }
 

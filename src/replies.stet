@@ -1,15 +1,54 @@
-// The text of each reply.
-import ./gym { Gym }
+// The text of each reply. One that's about a round names its station and number, so that a display
+// can tell it from a late reply to an earlier request.
+import ./floor { Floor, Refusal }
+import ./gym { Name }
 import ./requests { Malformed }
-import ./weights
+import ./rounds { Instruction, Round, RoundNumber }
+import ./weights { Weight, format }
 
-pub fn stock(gym: Gym) -> Text {
+pub fn round(station: Name, planned: Round) -> Text {
+  var reply = "round {station} {planned.number} bar={format(planned.bar)}\n"
+  for turn in 0..planned.turns.size { reply.add(turn_line(planned.instruction(turn))) }
+
+  reply
+}
+
+fn turn_line(instruction: Instruction) -> Text {
+  Instruction { lifter, weight, is_substitute, change, stack } = instruction
+  mark = if is_substitute { "SUBSTITUTE" } else { "exact" }
+  "turn {lifter.name} target={format(lifter.target)} weight={format(weight)} {mark} "
+    + "remove={plate_list(change.remove)} add={plate_list(change.add)} stack={plate_list(stack)}\n"
+}
+
+fn plate_list(plates: [Weight]) -> Text {
+  if plates.is_empty() { "-" } else { plates.map(plate => format(plate)).join(",") }
+}
+
+pub fn stock(gym_floor: Floor) -> Text {
   var reply = "inventory\n"
-  for plates in gym.plates {
-    reply.add("plate {weights.format(plates.weight)} owned={plates.count}\n")
+  for plates in gym_floor.stock {
+    free = plates.count - 2 * floor.pairs_held(gym_floor.stations, plates.weight)
+    reply.add("plate {format(plates.weight)} owned={plates.count} free={free}\n")
+  }
+
+  for station in gym_floor.stations {
+    if station.activity is :lifting(current) { reply.add("busy {station.name} {current.number}\n") }
   }
 
   reply
 }
+
+pub fn refused(station: Name, number: RoundNumber, refusal: Refusal) -> Text {
+  reason: Text = match refusal {
+    :unknown_station => "unknown-station"
+    :stale(latest) => "stale latest={latest}"
+    :changed => "changed"
+    :under_bar(lifter, bar) => "under-bar lifter={lifter} bar={format(bar)}"
+  }
+
+  "refused {station} {number} {reason}\n"
+}
+
+pub fn retry(station: Name, number: RoundNumber) -> Text { "retry {station} {number}\n" }
 
 pub fn malformed(reason: Malformed) -> Text { "malformed {reason.message}\n" }

@@ -1,20 +1,51 @@
 // Reads a datagram as a request.
+import ./gym { Name }
+import ./rounds { Lifter, Lifters, RoundNumber }
+import ./weights { Amount, Weight }
 
 pub const max_size = 1024
 
-pub type Request = stock
+pub type Request = plan(station: Name, round: RoundNumber, lifters: Lifters) | stock
 
 // Why a datagram that begins with a command couldn't be read.
 pub table Malformed | message: Str {
+  plan_usage        | "expected: plan STATION ROUND NAME=WEIGHT ..."
   stock_usage       | "expected: stock"
+  name              | "a name is 1 to 32 bytes of letters, digits, - and _"
+  round             | "a round is a whole number from 0 to 4294967295"
+  weight            | "a weight is from 0.01 to 2000, with at most two decimal places"
+  lifter_count      | "a round has 1 to 8 lifters"
+  repeated_lifter   | "each lifter needs a different name"
 }
 
 // Returns none if the datagram doesn't begin with a command. No reply begins with one, so two
 // servers can't be tricked into answering each other forever.
 pub fn parse(datagram: [u8]) -> Request? fails Malformed {
-  match (try datagram.utf8()).words().list() {
+  words = (try datagram.utf8()).words().list()
+  match words {
+    ["plan", station, round, ..] =>
+      :plan(parse_name(station), parse_round(round), parse_lifters(words[3..]))
+    ["plan", ..] => fail :plan_usage
     ["stock"] => :stock
     ["stock", ..] => fail :stock_usage
     else => none
   }
+}
+
+fn parse_name(word: Str) -> Name fails Malformed { Name.of(word) else fail :name }
+
+fn parse_round(word: Str) -> RoundNumber fails Malformed {
+  u32.of(word.to_u64() else fail :round) else fail :round
+}
+
+fn parse_lifters(words: [Str]) -> Lifters fails Malformed {
+  var lifters = List<Lifter>()
+  for word in words {
+    (name, some(digits)) = word.cut('=') else fail :plan_usage
+    if lifters.any(lifter => lifter.name == name) { fail :repeated_lifter }
+    target = Weight.of(Amount.read(digits) else fail :weight) else fail :weight
+    lifters.push(Lifter { name: parse_name(name), target })
+  }
+
+  Lifters.of(lifters) else fail :lifter_count
 }

@@ -1,0 +1,22 @@
+test "a plan names a station, a round and each lifter's target" {
+  lifters: Lifters = [Lifter { name: "ann", target: 62.5 }, Lifter { name: "Zoë", target: 2000 }]
+  expect parse("plan rack-1  7 ann=62.50\tZoë=2000\r\n") == :plan("rack-1", 7, lifters)
+}
+
+test "each fault in a plan has its own message" {
+  expect parse(each("plan", "plan a", "plan a 1 ann")) fails :plan_usage
+  expect parse(each("plan a=b 1 ann=60", "plan a 1 =60")) fails :name
+  expect parse("plan a {each("-1", "1.5", "4294967296")} ann=60") fails :round
+  expect parse("plan a 1") fails :lifter_count
+  expect parse("plan a 1 a=1 b=1 c=1 d=1 e=1 f=1 g=1 h=1 i=1") fails :lifter_count
+  expect parse("plan a 1 ann=60 ann=70") fails :repeated_lifter
+}
+
+test "a weight is never rounded or guessed" {
+  weight = each("", "0", "-60", "60.001", "2000.01", "60kg", "60,5", "9999999999999999999999")
+  expect parse("plan a 1 ann={weight}") fails :weight
+}
+
+test "no datagram makes the parser panic" (tail: List<u8>) {
+  _ = parse(concat([each("", "plan ", "plan a 1 ann="), tail])) catch _ {}
+}
