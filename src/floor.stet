@@ -6,7 +6,11 @@ import ./rounds { Lifters, Round, RoundNumber }
 import ./stacks { Stack }
 import ./weights { Weight }
 
-pub type Activity = idle | lifting(Round)
+// A datagram is assumed to arrive within this time, or never. So a cleared station remembers its
+// last round for this long, and then the next class can count from the start.
+const max_datagram_delay = 2m
+
+pub type Activity = idle | lifting(Round) | cleared(round: RoundNumber, at: Moment)
 
 pub data Station { name: Name, bar: Weight, activity: Activity }
 
@@ -50,6 +54,15 @@ fn Station.last_stack(self) -> Stack {
   if @activity is :lifting(round) { round.stack_after(round.turns.size) } else { [] }
 }
 
+// The highest round number that a late datagram from this station could have.
+fn Station.latest_round(self, now: Moment) -> RoundNumber? {
+  match @activity {
+    :idle => none
+    :lifting(round) => round.number
+    :cleared(number, at) => if now - at < max_datagram_delay { number } else { none }
+  }
+}
+
 pub fn Floor.find(self, name: Name) -> Size fails Refusal {
   claim if succeeds { result < @stations.size and @stations[result].name == name }
 
@@ -68,21 +81,21 @@ fn Floor.free_for(self, at: Size) -> List<Pairs> {
 
 // Moves a station on to a round, which tells us that it has finished the one before. If it's on
 // that round already, it gets the same plan again, even if more plates have become free.
-pub fn Floor.plan(edit self, name: Name, number: RoundNumber, lifters: Lifters) -> Round
-    fails Refusal {
+pub fn Floor.plan(
+  edit self,
+  name: Name,
+  number: RoundNumber,
+  lifters: Lifters,
+  now: Moment,
+) -> Round fails Refusal {
   at = @find(name)
   station = @stations[at]
-  match station.activity {
-    :idle => {}
-    :lifting(current) => {
-      if number < current.number { fail :stale(current.number) }
-      if number == current.number {
-        if lifters != current.lifters { fail :changed }
-        return current
-      }
-    }
+  if station.activity is :lifting(current) and current.number == number {
+    if lifters != current.lifters { fail :changed }
+    return current
   }
 
+  if station.latest_round(now) is some(latest) and number <= latest { fail :stale(latest) }
   if lifters.first_where(lifter => lifter.target < station.bar) is some(lifter) {
     fail :under_bar(lifter.name, station.bar)
   }
@@ -97,6 +110,19 @@ pub fn Floor.plan(edit self, name: Name, number: RoundNumber, lifters: Lifters) 
 
   @stations[at] = planned
   round
+}
+
+// Frees a station's plates, once its bar has been stripped after round `number`. That may be a
+// round whose request is still on its way, and will then be refused.
+pub fn Floor.clear(edit self, name: Name, number: RoundNumber, now: Moment) fails Refusal {
+  at = @find(name)
+  station = @stations[at]
+  if station.latest_round(now) is some(latest) {
+    if number < latest { fail :stale(latest) }
+    if number == latest and station.activity is :cleared(_, _) { return }
+  }
+
+  @stations[at] = Station { ..station, activity: :cleared(number, now) }
 }
 
 // Why a gym's file can't be taken up yet.

@@ -14,9 +14,17 @@ fn small_floor() -> Floor {
   floor
 }
 
+const noon = Moment.epoch() + 12h
+
 // Plans a round for one lifter, and returns the weight that she gets.
-fn Floor.lift(edit self, station: Name, number: RoundNumber, target: Weight) -> Amount {
-  @plan(station, number, [Lifter { name: "ann", target }]).instruction(0).weight
+fn Floor.lift(
+  edit self,
+  station: Name,
+  number: RoundNumber,
+  target: Weight,
+  now: Moment = noon,
+) -> Amount {
+  @plan(station, number, [Lifter { name: "ann", target }], now).instruction(0).weight
 }
 
 test "a station can't use another's plates, or an odd plate" {
@@ -51,6 +59,38 @@ test "a request that can't be followed is refused, and changes nothing" {
   expect floor.lift("a", 5, 40) fails :changed
   expect floor.lift("a", 6, 19.99) fails :under_bar("ann", 20)
   expect floor == before
+}
+
+test "clearing a station frees its plates, and its next round starts from an empty bar" {
+  var floor = small_floor()
+  expect floor.lift("a", 1, 60) == 60
+  floor.clear("a", 1, noon)
+  expect floor.lift("b", 1, 60) == 60
+  expect floor.plan("a", 2, [Lifter { name: "ann", target: 40 }], noon).start.is_empty()
+}
+
+test "a late clear doesn't free the plates of a later round" {
+  var floor = small_floor()
+  floor.clear("a", 1, noon)
+  expect floor.lift("a", 2, 60) == 60
+  expect floor.clear("a", 1, noon) fails :stale(2)
+  expect floor.lift("b", 1, 60) == 40
+}
+
+test "a cleared station refuses its old rounds for two minutes, and can then count from 1 again" {
+  var floor = small_floor()
+  expect floor.lift("a", 4, 60) == 60
+  floor.clear("a", 5, noon)
+  floor.clear("a", 5, noon + 1m)
+  expect floor.lift("a", 5, 60, noon + 119s) fails :stale(5)
+  expect floor.lift("a", 1, 60, noon - 1h) fails :stale(5)
+  expect floor.lift("a", 1, 60, noon + 2m) == 60
+}
+
+test "a station that goes silent keeps its plates" {
+  var floor = small_floor()
+  expect floor.lift("a", 1, 60) == 60
+  expect floor.lift("b", 1, 60, noon + 24h * 365) == 40
 }
 
 test "new plates and stations are taken up, and a round that's under way keeps its plates" {

@@ -1,6 +1,6 @@
 // These tests run the real main on a simulated network, disk and clock.
 import server/scenarios {
-  checkpoint, power_loss, send_sigterm, set_disk_fault, start, udp_connect_to, write_bytes,
+  checkpoint, power_loss, send_sigterm, set_disk_fault, start, wait, udp_connect_to, write_bytes,
 }
 
 with scenarios
@@ -33,13 +33,15 @@ fn send(request: Str, display: Str = "display") -> List<Text> {
 test "a station is told who lifts when, and what to change for each turn" {
   with_server(() => {
     expect send("plan a 1 ann=100 bo=60 cy=107.5") == [
-      "round a 1 bar=20",
+      "round a 1 bar=20 start=-",
       "turn bo target=60 weight=60 exact remove=- add=20 stack=20",
       "turn ann target=100 weight=100 exact remove=- add=20 stack=20,20",
       "turn cy target=107.5 weight=105 SUBSTITUTE remove=- add=2.5 stack=20,20,2.5",
     ]
-    expect send("plan a 2 ann=80")
-      == ["round a 2 bar=20", "turn ann target=80 weight=80 exact remove=2.5,20 add=10 stack=20,10"]
+    expect send("plan a 2 ann=80") == [
+      "round a 2 bar=20 start=20,20,2.5",
+      "turn ann target=80 weight=80 exact remove=2.5,20 add=10 stack=20,10",
+    ]
   })
 }
 
@@ -63,6 +65,26 @@ test "a refusal names its request and says why" {
     expect send("plan a 1 ann=60") == ["refused a 1 stale latest=2"]
     expect send("plan a 2 ann=65") == ["refused a 2 changed"]
     expect send("plan a 3 ann=60 bo=15") == ["refused a 3 under-bar lifter=bo bar=20"]
+  })
+}
+
+test "a display that has restarted can ask what its station is doing" {
+  with_server(() => {
+    expect send("show a") == ["idle a"]
+    plan = send("plan a 3 ann=60")
+    expect send("show a") == plan
+    expect send("show z") == ["refused z - unknown-station"]
+  })
+}
+
+test "a class ends with a clear, and a later one starts again at round 1" {
+  with_server(() => {
+    (stock, plan) = (send("stock"), send("plan a 1 ann=60"))
+    for _ in 0..2 { expect send("clear a 1") == ["cleared a 1"] }
+    expect send("plan a 1 ann=60") == ["refused a 1 stale latest=1"]
+    expect send("stock") == stock and send("show a") == ["idle a"]
+    wait(2m)
+    expect send("plan a 1 ann=60") == plan
   })
 }
 
@@ -111,7 +133,7 @@ test "a plan that can't be saved isn't given out, but one that was saved still i
     expect send("plan a 2 ann=100") == ["retry a 2"]
     expect send("plan a 1 ann=60") == plan
     set_disk_fault(:ok)
-    expect send("plan a 2 ann=100")[0] == "round a 2 bar=20"
+    expect send("plan a 2 ann=100")[0] == "round a 2 bar=20 start=20"
   })
 }
 

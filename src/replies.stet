@@ -7,7 +7,8 @@ import ./rounds { Instruction, Round, RoundNumber }
 import ./weights { Weight, format }
 
 pub fn round(station: Name, planned: Round) -> Text {
-  var reply = "round {station} {planned.number} bar={format(planned.bar)}\n"
+  var reply =
+    "round {station} {planned.number} bar={format(planned.bar)} start={plate_list(planned.start)}\n"
   for turn in 0..planned.turns.size { reply.add(turn_line(planned.instruction(turn))) }
 
   reply
@@ -22,6 +23,16 @@ fn turn_line(instruction: Instruction) -> Text {
 
 fn plate_list(plates: [Weight]) -> Text {
   if plates.is_empty() { "-" } else { plates.map(plate => format(plate)).join(",") }
+}
+
+pub fn cleared(station: Name, number: RoundNumber) -> Text { "cleared {station} {number}\n" }
+
+pub fn show(gym_floor: Floor, station: Name) -> Text {
+  at = gym_floor.find(station) catch _ { return "refused {station} - unknown-station\n" }
+  match gym_floor.stations[at].activity {
+    :lifting(current) => round(station, current)
+    :idle | :cleared(_, _) => "idle {station}\n"
+  }
 }
 
 pub fn stock(gym_floor: Floor) -> Text {

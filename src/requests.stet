@@ -5,11 +5,17 @@ import ./weights { Amount, Weight }
 
 pub const max_size = 1024
 
-pub type Request = plan(station: Name, round: RoundNumber, lifters: Lifters) | stock
+pub type Request =
+  | plan(station: Name, round: RoundNumber, lifters: Lifters)
+  | clear(station: Name, round: RoundNumber)
+  | show(station: Name)
+  | stock
 
 // Why a datagram that begins with a command couldn't be read.
 pub table Malformed | message: Str {
   plan_usage        | "expected: plan STATION ROUND NAME=WEIGHT ..."
+  clear_usage       | "expected: clear STATION ROUND"
+  show_usage        | "expected: show STATION"
   stock_usage       | "expected: stock"
   name              | "a name is 1 to 32 bytes of letters, digits, - and _"
   round             | "a round is a whole number from 0 to 4294967295"
@@ -26,6 +32,10 @@ pub fn parse(datagram: [u8]) -> Request? fails Malformed {
     ["plan", station, round, ..] =>
       :plan(parse_name(station), parse_round(round), parse_lifters(words[3..]))
     ["plan", ..] => fail :plan_usage
+    ["clear", station, round] => :clear(parse_name(station), parse_round(round))
+    ["clear", ..] => fail :clear_usage
+    ["show", station] => :show(parse_name(station))
+    ["show", ..] => fail :show_usage
     ["stock"] => :stock
     ["stock", ..] => fail :stock_usage
     else => none

@@ -12,6 +12,12 @@ test "each fault in a plan has its own message" {
   expect parse("plan a 1 ann=60 ann=70") fails :repeated_lifter
 }
 
+test "clear and show take just their own arguments" {
+  expect parse("clear a 3") == :clear("a", 3) and parse("show a") == :show("a")
+  expect parse(each("clear a", "clear a 3 4")) fails :clear_usage
+  expect parse(each("show", "show a 3")) fails :show_usage
+}
+
 test "a weight is never rounded or guessed" {
   weight = each("", "0", "-60", "60.001", "2000.01", "60kg", "60,5", "9999999999999999999999")
   expect parse("plan a 1 ann={weight}") fails :weight
