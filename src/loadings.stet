@@ -8,7 +8,7 @@ import ./weights { Weight }
 
 // A set may have this many more plates than the smallest one that makes its load. Without a limit,
 // a station would save changes by piling on the small plates that other stations need.
-pub const max_spare_plates = 2
+pub const max_spare_plates = 1
 
 // A load is offered in at most this many ways, which bounds the planner's work.
 const max_loadings = 256

@@ -29,8 +29,9 @@ test "a target that can't be made gets the nearest weight below it" {
 }
 
 test "small plates aren't piled on, but a bar that's already right is left alone" {
-  free = supply([(20, 1), (5, 4)])
-  expect plan(20, [5, 5], free, [50]) == [turn(0, [5, 5, 5])]
+  free = supply([(20, 1), (10, 2), (5, 4)])
+  expect plan(20, [10], free, [60]) == [turn(0, [10, 10])]
+  expect plan(20, [10, 5], free, [60]) == [turn(0, [10, 10])]
   expect plan(20, [5, 5, 5], free, [60]) == [turn(0, [20])]
   expect plan(20, [5, 5, 5, 5], free, [60]) == [turn(0, [5, 5, 5, 5])]
 }
@@ -110,7 +111,7 @@ fn wasted_moves(edit rng: random.Rng, lifters: Size) -> Int {
   }
 
   moves - fewest_moves(start, free, loads, stack => {
-    is_tidy = sizes.get(load_of(stack)) is some(smallest) and stack.size <= smallest + 2
+    is_tidy = sizes.get(load_of(stack)) is some(smallest) and stack.size <= smallest + 1
     is_tidy or start.first_items(stack.size).sorted() == stack.sorted()
   })
 }
