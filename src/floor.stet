@@ -1,6 +1,6 @@
 // The gym floor: which round each station is on, and so which plates it holds.
 import server/store
-import ./gym { Gym, Name, Stock }
+import ./gym { Gym, Name, Plates, Stock }
 import ./loadings { Pairs }
 import ./rounds { Lifters, Round, RoundNumber }
 import ./stacks { Stack }
@@ -22,6 +22,20 @@ pub type Floor { pub readonly stock: Stock = [], pub readonly stations: Stations
   claim every station in @stations { station.uses_only(@stock) }
 
 pub Floor is store.Row
+
+// Wherever each station has got to in its round, the gym owns enough plates for all of the bars.
+pub proof fn bars_fit_the_stock(floor: Floor, progress: [Size], plates: Plates) {
+  require progress.size == floor.stations.size and floor.stock.has(plates)
+
+  claim 2 * range_list(0, progress.size)
+      .sum(at => { floor.stations[at].pairs_on_bar(progress[at], plates.weight) })
+    <= plates.count
+}
+
+spec fn Station.pairs_on_bar(self, turns_loaded: Size, weight: Weight) -> Int {
+  :lifting(round) = @activity else return 0
+  round.stack_after(min(turns_loaded, round.turns.size)).count(plate => plate == weight)
+}
 
 pub type Refusal =
   | unknown_station
@@ -69,6 +83,28 @@ pub fn Floor.find(self, name: Name) -> Size fails Refusal {
   @stations.find_where(station => station.name == name) else fail :unknown_station
 }
 
+spec fn Floor.station_named(self, name: Name) -> Station? {
+  @stations[try @stations.find_where(station => station.name == name)]
+}
+
+spec fn Floor.round_at(self, name: Name) -> Round? {
+  if (try @station_named(name)).activity is :lifting(round) { round } else { none }
+}
+
+spec fn Station.is_new_round(self, number: RoundNumber, now: Moment) -> Bool {
+  match @activity {
+    :idle => true
+    :lifting(round) => number > round.number
+    :cleared(last, at) => number > last or now - at >= 2m
+  }
+}
+
+spec fn Floor.only_changes(self, before: Floor, name: Name) -> Bool {
+  @stock == before.stock
+    and @stations.size == before.stations.size
+    and every at, station in before.stations { station.name == name or @stations[at] == station }
+}
+
 // The pairs that no other station holds. An odd plate has no partner, so it's never used.
 fn Floor.free_for(self, at: Size) -> List<Pairs> {
   require at < @stations.size
@@ -88,6 +124,34 @@ pub fn Floor.plan(
   lifters: Lifters,
   now: Moment,
 ) -> Round fails Refusal {
+  claim if fails { self == old self }
+  claim @only_changes(old self, name)
+
+  // The round that's returned is the one that was asked for, and the station holds its plates.
+  claim if succeeds {
+    result.number == number
+      and result.lifters == lifters
+      and @stations.any(station => station.name == name and station.activity == :lifting(result))
+  }
+
+  // A repeat gets the same plan, an earlier round is refused, and a later one starts from the bar
+  // as the last turn left it.
+  claim if (old self).round_at(name) is some(current) {
+    if number == current.number and lifters == current.lifters {
+      succeeds and result == current and self == old self
+    } else if number <= current.number {
+      fails
+    } else {
+      fails or result.start == current.stack_after(current.turns.size)
+    }
+  }
+
+  // A new round is refused only for a target under the bar, and never for lack of plates.
+  claim if (old self).station_named(name) is some(asking) and asking.is_new_round(number, now) {
+    succeeds == lifters.all(lifter => lifter.target >= asking.bar)
+      and (fails or result.bar == asking.bar)
+  }
+
   at = @find(name)
   station = @stations[at]
   if station.activity is :lifting(current) and current.number == number {
@@ -115,6 +179,12 @@ pub fn Floor.plan(
 // Frees a station's plates, once its bar has been stripped after round `number`. That may be a
 // round whose request is still on its way, and will then be refused.
 pub fn Floor.clear(edit self, name: Name, number: RoundNumber, now: Moment) fails Refusal {
+  claim if fails { self == old self } else { @round_at(name) is none }
+  claim @only_changes(old self, name)
+
+  // A late clear never ends a later round, and one for the current round always works.
+  claim if (old self).round_at(name) is some(current) { succeeds == (number >= current.number) }
+
   at = @find(name)
   station = @stations[at]
   if station.latest_round(now) is some(latest) {

@@ -79,10 +79,12 @@ fn Loader.collect(
   self,
   edit found: List<Loading>,
   chosen: Loading,
-  kinds: Int,
+  kinds: Size,
   load: Int,
   size: Int,
 ) {
+  decreases kinds
+
   if found.size == max_loadings or @fewest[kinds][load] > size { return }
   if load == 0 {
     if size == 0 { found.push(chosen) }
@@ -94,6 +96,8 @@ fn Loader.collect(
   for count in reverse 0..=min(min(free, size), load / weight.units) {
     var next = chosen
     next[kind] = u8(count)
+
+    // allow(deep-input): there is one level for each kind of plate.
     @collect(edit found, next, kind, load - count * weight.units, size - count)
   }
 }
