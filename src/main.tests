@@ -1,7 +1,9 @@
 // These tests run the real main on a simulated network, disk and clock.
+import random
 import server/scenarios {
   checkpoint, power_loss, send_sigterm, set_disk_fault, start, wait, udp_connect_to, write_bytes,
 }
+import ./referee { Referee }
 
 with scenarios
 
@@ -12,12 +14,14 @@ const small_gym = `
   }
   `
 
-fn with_server(scenario: fn()) {
+fn with_server(scenario: fn()) { with_gym(small_gym, scenario) }
+
+fn with_gym(gym_file: Str, scenario: fn()) {
   scenarios.run(
     main,
     settings: ["--listen", "127.0.0.1:8090", "--gym", "gym.json"],
     files: [
-      ("gym.json", small_gym),
+      ("gym.json", gym_file),
       ("smaller.json", small_gym.replace(`"count": 4`, `"count": 3`)),
     ],
     scenario,
@@ -173,4 +177,76 @@ test "the server stops promptly when it's told to" {
     send_sigterm()
     expect since.exit_codes() == [0] and checkpoint().at - since.at < 1000
   })
+}
+
+// ## A whole class
+
+const busy_gym = `
+  {
+    "plates": [
+      {"weight": 5, "count": 6}, {"weight": 20, "count": 5}, {"weight": 1.25, "count": 4},
+      {"weight": 15, "count": 4}, {"weight": 2.5, "count": 6}, {"weight": 10, "count": 4},
+      {"weight": 25, "count": 1}
+    ],
+    "stations": [{"name": "a", "bar": 20}, {"name": "b", "bar": 20}, {"name": "c", "bar": 15}]
+  }
+  `
+
+fn busy_gym_referee() -> Referee {
+  Referee(
+    [(500, 6), (2000, 5), (125, 4), (1500, 4), (250, 6), (1000, 4), (2500, 1)],
+    [("a", 2000), ("b", 2000), ("c", 1500)],
+  )
+}
+
+data Exchange { station: Text, request: Text, reply: List<Text> }
+
+// A station's latest request gets its first reply again, and any earlier one is refused.
+fn repeat(history: [Exchange], at: Size) {
+  Exchange { station, request, reply } = history[at]
+  if history[at + 1..].any(later => later.station == station) {
+    expect send(request)[0].contains(" stale latest=")
+  } else {
+    expect send(request) == reply
+  }
+}
+
+test "a class can follow every reply, despite late datagrams and power failures" {
+  set_time_limit(120s)
+  var rng = random.new(each(1, 2, 3, 4)), referee = busy_gym_referee(), history = List<Exchange>()
+  var turns = 0, substitutes = 0
+  with_gym(busy_gym, () => {
+    for number in 1..=150 {
+      station = ["a", "b", "c"][rng.below(3)]
+      var request = "clear {station} {number}", targets = Map<Text, Int>()
+      if rng.below(6) > 0 {
+        request = "plan {station} {number}"
+        for lifter in 0..=rng.below(5) {
+          target = 2000 + 250 * rng.below(40)
+          targets["lifter{lifter}"] = target
+          request.add(" lifter{lifter}={target / 100}.{(target % 100).zero_pad(2)}")
+        }
+      }
+
+      reply = send(request)
+      if targets.is_empty() {
+        expect reply == ["cleared {station} {number}"]
+        referee.strip(station)
+      } else {
+        turns += targets.size
+        substitutes += referee.follow(station, targets, reply)
+      }
+
+      history.push(Exchange { station, request, reply })
+      if rng.below(30) == 0 {
+        power_loss()
+        start([])
+      }
+
+      repeat(history, max(history.size - 1 - rng.below(8), 0))
+    }
+  })
+
+  // The plates were scarce enough to try both outcomes often.
+  expect turns / 10 < substitutes < turns - turns / 10
 }

@@ -1,0 +1,102 @@
+// Follows the server's replies with real plates, as a class would, and checks them against the
+// spec. It reads only their text, and calls none of the server's code. Weights are in hundredths.
+
+data Bar {
+  weight: Int,
+  left: List<Int> = [],
+  right: List<Int> = [],
+  claimed: Map<Int, Int> = Map(),  // the most single plates of each weight that its round uses
+}
+
+pub type Referee { owned: Map<Int, Int>, bars: Map<Text, Bar> }
+
+pub fn Referee.new(owned: [(Int, Int)], bars: [(Str, Int)]) -> Referee {
+  Referee {
+    owned: Map.of_pairs(owned),
+    bars: Map.of(bars, ((name, weight)) => (Text(name), Bar { weight })),
+  }
+}
+
+pub fn Referee.strip(edit self, station: Str) {
+  @bars[station] = Bar { weight: @bar(station).weight }
+}
+
+// Returns how many of the lifters got a substitute.
+pub fn Referee.follow(edit self, station: Str, targets: Map<Text, Int>, reply: [Text]) -> Int {
+  var bar = Bar { ..@bar(station), claimed: Map() }, waiting = copy targets, substitutes = 0
+  expect plates(field(reply[0], "start")) == bar.left
+  bar.claim_plates()
+
+  possible = @possible_weights(station)
+  for line in reply[1..] {
+    [_, name, _, _, mark, ..] = line.words().list()[..] else panic("a turn has more words")
+    target = waiting.swap_remove(name) else panic("{name} isn't waiting for a turn")
+    bar.change(plates(field(line, "remove")), plates(field(line, "add")))
+    bar.claim_plates()
+
+    weight = bar.weight + bar.left.sum() + bar.right.sum()
+    expect plates(field(line, "stack")) == bar.left
+    expect hundredths(field(line, "weight")) == weight
+    expect hundredths(field(line, "target")) == target
+    expect weight == possible.filter(other => other <= target).max()
+    expect mark == if weight == target { "exact" } else { "SUBSTITUTE" }
+    if weight != target { substitutes += 1 }
+  }
+
+  expect waiting.is_empty()
+  for plate, count in bar.claimed { expect count <= @free_for(station, plate) }
+
+  @bars[station] = bar
+  substitutes
+}
+
+fn Referee.bar(self, station: Str) -> Bar { @bars.get(station) else panic("there's no {station}") }
+
+fn Referee.free_for(self, station: Str, plate: Int) -> Int {
+  var free = @owned.get(plate) else 0
+  for name, bar in @bars {
+    if name != station { free -= bar.claimed.get(plate) else 0 }
+  }
+
+  free
+}
+
+fn Referee.possible_weights(self, station: Str) -> List<Int> {
+  var totals = Set.of([@bar(station).weight])
+  for plate, _ in @owned {
+    for _ in 0..@free_for(station, plate) / 2 {
+      totals.extend(totals.keys().map(total => total + 2 * plate))
+    }
+  }
+
+  totals.keys()
+}
+
+fn Bar.change(edit self, remove: [Int], add: [Int]) {
+  for plate in remove { expect @left.pop() == plate and @right.pop() == plate }
+
+  @left.extend(add)
+  @right.extend(add)
+}
+
+fn Bar.claim_plates(edit self) {
+  on_bar = @left + @right
+  for plate in on_bar {
+    @claimed[plate] = max(@claimed.get(plate) else 0, on_bar.count(other => other == plate))
+  }
+}
+
+fn field(line: Str, name: Str) -> Text {
+  word =
+    line.words().first_where(word => word.starts_with("{name}=")) else panic("no {name} in {line}")
+  word[name.size + 1..]
+}
+
+fn plates(list: Str) -> List<Int> {
+  if list == "-" { [] } else { list.split(',').map(number => hundredths(number)) }
+}
+
+fn hundredths(number: Str) -> Int {
+  (whole, fraction) = number.cut('.')
+  "{whole}{(fraction else "").pad_end(2, '0')}".to_int() else panic("{number} isn't a weight")
+}
