@@ -8,10 +8,14 @@ pub const max_stations = 64
 // The name of a station or a lifter.
 pub type Name = Text where is_name(it), "must be 1 to 32 bytes of letters, digits, - and _"
 
-// Bytes outside ASCII are allowed, so that a name can be in any script.
 fn is_name(text: Str) -> Bool {
-  1 <= text.size <= 32
-    and text.bytes.all(byte => byte is 'a'..='z' | 'A'..='Z' | '0'..='9' | '-' | '_' | 128..=255)
+  1 <= text.size <= 32 and text.chars.all(c => is_name_char(c))
+}
+
+// A name can be in any script, but mustn't hold anything that could split or disguise a reply.
+fn is_name_char(c: Char) -> Bool {
+  if Int(c) < 128 { return c is 'a'..='z' | 'A'..='Z' | '0'..='9' | '-' | '_' }
+  not (c.is_space() or c.is_unsafe_to_print() or c == '\u{FFFD}')
 }
 
 // `count` is of single plates, and not of pairs.

@@ -27,7 +27,8 @@ pub table Malformed | message: Str {
 // Returns none if the datagram doesn't begin with a command. No reply begins with one, so two
 // servers can't be tricked into answering each other forever.
 pub fn parse(datagram: [u8]) -> Request? fails Malformed {
-  words = (try datagram.utf8()).words().list()
+  text = datagram.utf8_lossy()  // No word can hold the character that replaces a bad byte.
+  words = text.words().list()
   match words {
     ["plan", station, round, ..] =>
       :plan(parse_name(station), parse_round(round), parse_lifters(words[3..]))

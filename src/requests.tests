@@ -12,6 +12,11 @@ test "each fault in a plan has its own message" {
   expect parse("plan a 1 ann=60 ann=70") fails :repeated_lifter
 }
 
+test "a name that isn't UTF-8, or that could split or disguise a reply, is refused" {
+  expect parse(concat(["plan a 1 Zo", [0xEB], "=60"])) fails :name
+  expect parse("plan a 1 x{each("\u{85}", "\u{A0}", "\u{2028}", "\u{202E}")}y=60") fails :name
+}
+
 test "clear and show take just their own arguments" {
   expect parse("clear a 3") == :clear("a", 3) and parse("show a") == :show("a")
   expect parse(each("clear a", "clear a 3 4")) fails :clear_usage
