@@ -61,6 +61,11 @@ fn is_fair(bar: Weight, lifters: [Lifter], turns: [Turn]) -> Bool {
 pub fn Round.stack_after(self, turns: Size) -> Stack {
   require turns <= @turns.size
 
+  claim if turns == 0 { result == @start }
+  claim every at, turn in @turns {
+    if at + 1 == turns { result == turn.stack }
+  }
+
   if turns == 0 { @start } else { @turns[turns - 1].stack }
 }
 
@@ -88,8 +93,9 @@ pub fn Round.instruction(self, turn: Size) -> Instruction {
     result.weight == result.lifter.target
   }
 
-  // The change can be made to the bar as the turn before left it.
+  // The change can be made to the bar as the turn before left it, and is the smallest that can.
   claim result.change.leads(@stack_after(turn), result.stack)
+  claim result.change == stacks.change(@stack_after(turn), result.stack)
 
   Turn { lifter: position, stack } = @turns[turn]
   lifter = @lifters[position]
