@@ -5,6 +5,7 @@
 - **What if a target is lighter than the empty bar?** There's no lighter substitute, and a heavier one isn't allowed. The request is refused, and the refusal names the lifter.
 - **When is a station finished?** Only when it says so. A silent station may still have plates on its bar, so they're never taken back by a timer.
 - **Must heavier plates go on the inside?** The spec only says that outer plates come off first, so a heavy plate may go outside a light one when that saves a change.
+- **Should a lifter get a rest between rounds?** The spec asks only for small changes, so whoever lifts last in one round is often first in the next.
 
 ## Rules that must always hold
 1. Both ends of my bar match, and it weighs exactly what the display says.
@@ -14,3 +15,13 @@
 5. I'm never told to take off a plate that has another outside it, and following the changes gives the stated stack.
 6. Everyone at my station gets exactly one turn in a round.
 7. A repeated or late datagram, or a restart, never changes a plan that we're lifting or gives our plates away.
+
+## Other rules
+- Plates go to the station that asks first, and a plan is never revised for a station that asks later.
+- A plate with no partner is never used, though `stock` counts it as free.
+- A stack has at most one plate more than the fewest free ones that make its weight, unless they're all on the bar when the round starts. That costs some changes, but leaves small plates for other stations.
+- Making each lifter's target comes before saving changes. Between plans with equally few changes, the one that holds fewer plates wins.
+- Lifters who get the same weight go one after another, in the order that they were sent.
+- To correct a round that already has a plan, strip the bar, `clear` the round, and ask for the next number.
+- The two minutes after a `clear` go by the server's clock. A datagram that's delayed for longer than that may be taken for one from the next class.
+- The gym's file is read at startup. The server exits with 2 if the file takes away plates, a bar or a station that a round is using. Start it with the old file, and clear those stations first.
