@@ -91,6 +91,12 @@ spec fn Floor.round_at(self, name: Name) -> Round? {
   if (try @station_named(name)).activity is :lifting(round) { round } else { none }
 }
 
+// The round that a station was cleared after, if that was less than two minutes ago.
+spec fn Floor.just_cleared(self, name: Name, now: Moment) -> RoundNumber? {
+  :cleared(last, at) = (try @station_named(name)).activity else return none
+  if now - at < 2m { last } else { none }
+}
+
 spec fn Station.is_new_round(self, number: RoundNumber, now: Moment) -> Bool {
   match @activity {
     :idle => true
@@ -129,9 +135,7 @@ pub fn Floor.plan(
 
   // The round that's returned is the one that was asked for, and the station holds its plates.
   claim if succeeds {
-    result.number == number
-      and result.lifters == lifters
-      and @stations.any(station => station.name == name and station.activity == :lifting(result))
+    result.number == number and result.lifters == lifters and @round_at(name) == result
   }
 
   // A repeat gets the same plan, an earlier round is refused, and a later one starts from the bar
@@ -144,6 +148,14 @@ pub fn Floor.plan(
     } else {
       fails or result.start == current.stack_after(current.turns.size)
     }
+  }
+
+  // An idle or cleared station starts from an empty bar.
+  claim if succeeds and (old self).round_at(name) is none { result.start.is_empty() }
+
+  // For two minutes after a clear, that round and the earlier ones are refused.
+  claim if (old self).just_cleared(name, now) is some(last) and number <= last {
+    fails :stale(latest) and latest == last
   }
 
   // A new round is refused only for a target under the bar, and never for lack of plates.
@@ -184,6 +196,17 @@ pub fn Floor.clear(edit self, name: Name, number: RoundNumber, now: Moment) fail
 
   // A late clear never ends a later round, and one for the current round always works.
   claim if (old self).round_at(name) is some(current) { succeeds == (number >= current.number) }
+
+  // For two minutes, a repeat works and changes nothing, and a clear for an earlier round fails.
+  claim if (old self).just_cleared(name, now) is some(last) and number <= last {
+    succeeds == (number == last) and self == old self
+  }
+
+  // Any other clear that isn't late works, and starts the two minutes. The station keeps its bar.
+  claim if (old self).station_named(name) is some(asking)
+      and (asking.is_new_round(number, now) or (old self).round_at(name)?.number == number) {
+    succeeds and @station_named(name) == Station { ..asking, activity: :cleared(number, now) }
+  }
 
   at = @find(name)
   station = @stations[at]

@@ -87,6 +87,18 @@ test "a cleared station refuses its old rounds for two minutes, and can then cou
   expect floor.lift("a", 1, 60, noon + 2m) == 60
 }
 
+test "a repeated clear changes nothing, until it could be the next class's" {
+  var floor = small_floor()
+  floor.clear("a", 5, noon)
+  before = copy floor
+  floor.clear("a", 5, noon + 119s)
+  expect floor.clear("a", 4, noon + 119s) fails :stale(5)
+  expect floor == before
+
+  floor.clear("a", 5, noon + 2m)
+  expect floor.lift("a", 5, 60, noon + 3m) fails :stale(5)
+}
+
 test "a station that goes silent keeps its plates" {
   var floor = small_floor()
   expect floor.lift("a", 1, 60) == 60
