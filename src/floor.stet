@@ -21,6 +21,11 @@ pub type Floor { pub readonly stock: Stock = [], pub readonly stations: Stations
   claim every plates in @stock { 2 * pairs_held(@stations, plates.weight) <= plates.count }
   claim every station in @stations { station.uses_only(@stock) }
 
+  // A request can reach every station, since no two have the same name.
+  claim every at, station in @stations {
+    every earlier in 0..at { @stations[earlier].name != station.name }
+  }
+
 pub Floor is store.Row
 
 // Wherever each station has got to in its round, the gym owns enough plates for all of the bars.
@@ -221,8 +226,32 @@ pub fn Floor.clear(edit self, name: Name, number: RoundNumber, now: Moment) fail
 // Why a gym's file can't be taken up yet.
 pub type Misfit = station_in_use(Name) | plates_in_use(Weight)
 
+// Whether these are the gym's plates and stations, in the order of its file.
+spec fn Floor.is_fitted_with(self, equipment: Gym) -> Bool {
+  @stock == equipment.plates
+    and @stations.size == equipment.stations.size
+    and every at, listed in equipment.stations {
+      @stations[at].name == listed.name and @stations[at].bar == listed.bar
+    }
+}
+
 // Takes up the gym's plates and stations, and keeps the rounds that are under way.
 pub fn Floor.refit(edit self, equipment: Gym) fails Misfit {
+  claim if fails { self == old self } else { @is_fitted_with(equipment) }
+
+  // A station that's on a round keeps it, and its bar.
+  claim every station in old @stations {
+    if station.activity is :lifting(_) { @stations.has(station) }
+  }
+
+  // No round is made up, no clear is forgotten, and a new station is idle.
+  claim every station in @stations {
+    station.activity == ((old self).station_named(station.name)?.activity else :idle)
+  }
+
+  // A restart with the same file always works, and changes nothing.
+  claim if (old self).is_fitted_with(equipment) { succeeds and self == old self }
+
   for station in @stations {
     is_kept = equipment.stations.has(gym.Station { name: station.name, bar: station.bar })
     if station.activity is :lifting(_) and not is_kept { fail :station_in_use(station.name) }

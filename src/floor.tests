@@ -118,6 +118,14 @@ test "new plates and stations are taken up, and a round that's under way keeps i
   expect floor.lift("b", 1, 60) fails :unknown_station
 }
 
+test "a changed file doesn't make a station forget that it was just cleared" {
+  var floor = small_floor()
+  floor.clear("b", 3, noon)
+  floor.refit(Gym { plates: [], stations: [gym.Station { name: "b", bar: 15 }] })
+  expect floor.lift("b", 3, 60) fails :stale(3)
+  expect floor.lift("b", 4, 60) == 15
+}
+
 test "plates, bars and stations that are in use can't be taken away" {
   var floor = small_floor()
   expect floor.lift("a", 1, 60) == 60
