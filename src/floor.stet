@@ -42,6 +42,24 @@ spec fn Station.pairs_on_bar(self, turns_loaded: Size, weight: Weight) -> Int {
   round.stack_after(min(turns_loaded, round.turns.size)).count(plate => plate == weight)
 }
 
+// Whether each round that was under way still is, unless its station has been cleared after it, or
+// has gone on to a later round from the bar as this one left it.
+pub fn Floor.respects_rounds_of(self, before: Floor) -> Bool {
+  before.stations.all(earlier => {
+    :lifting(round) = earlier.activity else return true
+    @stations.any(station => station.name == earlier.name and station.activity.may_follow(round))
+  })
+}
+
+fn Activity.may_follow(self, round: Round) -> Bool {
+  match self {
+    :idle => false
+    :cleared(number, _) => number >= round.number
+    :lifting(next) => next == round
+      or (next.number > round.number and next.start == round.stack_after(round.turns.size))
+  }
+}
+
 pub type Refusal =
   | unknown_station
   | stale(latest: RoundNumber)            // The station has gone past this round.

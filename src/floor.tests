@@ -144,3 +144,32 @@ test "plates, bars and stations that are in use can't be taken away" {
 
   expect floor == before
 }
+
+// A floor on which station a has gone straight to this round, from an empty bar.
+fn floor_on_round(number: RoundNumber, target: Weight) -> Floor {
+  var floor = small_floor()
+  _ = floor.lift("a", number, target)
+  floor
+}
+
+fn floor_cleared_after(number: RoundNumber) -> Floor {
+  var floor = small_floor()
+  floor.clear("a", number, noon)
+  floor
+}
+
+test "the rule for saving refuses a floor that has lost, changed or gone back on a round" {
+  before = floor_on_round(5, 60)
+  var next = copy before
+  _ = next.lift("a", 6, 40)
+  for fair in [before, next, floor_cleared_after(5)] { expect fair.respects_rounds_of(before) }
+
+  for lost in [Floor(), small_floor(), floor_cleared_after(4)] {
+    expect not lost.respects_rounds_of(before)
+  }
+
+  // The last of these has forgotten what's on the bar.
+  for changed in [floor_on_round(5, 40), floor_on_round(4, 60), floor_on_round(6, 60)] {
+    expect not changed.respects_rounds_of(before)
+  }
+}

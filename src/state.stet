@@ -9,8 +9,12 @@ pub type State { pub floor: Floor = Floor() }
 pub State is store.Tables
 
 pub State is saved_state.Stored {
-  // Floor's own claims cover every change.
-  fn rules(_before: State, _after: State, edit _tx: saved_state.Tx) {}
+  // Floor's own claims say what can be saved, and this says what can be saved after it.
+  fn rules(before: State, after: State, edit tx: saved_state.Tx) {
+    kept_rounds =
+      tx.keeps_rule("a round isn't changed or lost", after.floor.respects_rounds_of(before.floor))
+    proved require kept_rounds
+  }
 }
 
 pub const database = saved_state.Database<State>.new()
