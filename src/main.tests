@@ -119,6 +119,17 @@ test "a power failure doesn't lose a plan, or what's on the bar" {
   })
 }
 
+test "a power failure doesn't let a late plan take plates for a station that was cleared" {
+  with_server(() => {
+    _ = ask_for_everything("a")
+    expect send("clear a 1") == ["cleared a 1"]
+    power_loss()
+    start([])
+    expect ask_for_everything("a") == ["refused a 1 stale latest=1"]
+    expect got_everything(ask_for_everything("b"))
+  })
+}
+
 test "whatever fails, plates that a station was told to load go to nobody else" {
   with_server(() => {
     first = simulate(() => ask_for_everything("a"))
@@ -127,6 +138,19 @@ test "whatever fails, plates that a station was told to load go to nobody else" 
     if got_everything(first) { expect again == first }
     expect (got_everything(again) and got_nothing(rival))
       or (got_nothing(again) and got_everything(rival))
+  })
+}
+
+test "whatever fails, a plan that was shown or counted while it was being saved is kept" {
+  with_server(() => {
+    asked = ["plan a 1 ann=125", "plan a 1 ann=125", "show a", "stock"]
+    replies = simulate(() => tasks.map_index(asked.size, at => send(asked[at], "display{at}")))
+    power_loss()
+    start([])
+    if replies.any(reply => got_everything(reply) or reply.has("busy a 1")) {
+      expect got_nothing(ask_for_everything("b"))
+      expect replies.all(reply => not got_everything(reply) or reply == send("show a"))
+    }
   })
 }
 
@@ -234,7 +258,7 @@ test "a class can follow every reply, despite late datagrams and power failures"
         referee.strip(station)
       } else {
         turns += targets.size
-        substitutes += referee.follow(station, targets, reply)
+        substitutes += referee.follow(station, number, targets, reply)
       }
 
       history.push(Exchange { station, request, reply })
@@ -244,6 +268,8 @@ test "a class can follow every reply, despite late datagrams and power failures"
       }
 
       repeat(history, max(history.size - 1 - rng.below(8), 0))
+      referee.check_stock(send("stock"))
+      for shown in ["a", "b", "c"] { referee.check_show(shown, send("show {shown}")) }
     }
   })
 

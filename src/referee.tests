@@ -6,6 +6,8 @@ data Bar {
   left: List<Int> = [],
   right: List<Int> = [],
   claimed: Map<Int, Int> = Map(),  // the most single plates of each weight that its round uses
+  round: Int? = none,
+  plan: List<Text> = [],  // the reply that its round follows
 }
 
 pub type Referee { owned: Map<Int, Int>, bars: Map<Text, Bar> }
@@ -22,8 +24,17 @@ pub fn Referee.strip(edit self, station: Str) {
 }
 
 // Returns how many of the lifters got a substitute.
-pub fn Referee.follow(edit self, station: Str, targets: Map<Text, Int>, reply: [Text]) -> Int {
-  var bar = Bar { ..@bar(station), claimed: Map() }, waiting = copy targets, substitutes = 0
+pub fn Referee.follow(
+  edit self,
+  station: Str,
+  round: Int,
+  targets: Map<Text, Int>,
+  reply: [Text],
+) -> Int {
+  var bar = Bar { ..@bar(station), claimed: Map(), round, plan: reply }
+  var waiting = copy targets, substitutes = 0
+  expect reply[0].starts_with("round {station} {round} ")
+  expect hundredths(field(reply[0], "bar")) == bar.weight
   expect plates(field(reply[0], "start")) == bar.left
   bar.claim_plates()
 
@@ -48,6 +59,24 @@ pub fn Referee.follow(edit self, station: Str, targets: Map<Text, Int>, reply: [
 
   @bars[station] = bar
   substitutes
+}
+
+pub fn Referee.check_show(self, station: Str, reply: [Text]) {
+  bar = @bar(station)
+  if bar.round is none { expect reply == ["idle {station}"] } else { expect reply == bar.plan }
+}
+
+pub fn Referee.check_stock(self, reply: [Text]) {
+  expect reply[0] == "inventory"
+  for at, plate in @owned.keys() {
+    ["plate", weight, owned, free] = reply[1 + at].words().list()[..] else panic("not a plate")
+    held = @bars.values().sum(bar => bar.claimed.get(plate) else 0)
+    expect hundredths(weight) == plate
+    expect owned == "owned={@owned[plate]}" and free == "free={@owned[plate] - held}"
+  }
+
+  busy = @bars.filter_map((name, bar) => bar.round.map(round => "busy {name} {round}"))
+  expect reply[1 + @owned.size..] == busy
 }
 
 fn Referee.bar(self, station: Str) -> Bar { @bars.get(station) else panic("there's no {station}") }
