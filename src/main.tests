@@ -205,22 +205,52 @@ test "the server stops promptly when it's told to" {
 
 // ## A whole class
 
-const busy_gym = `
-  {
-    "plates": [
-      {"weight": 5, "count": 6}, {"weight": 20, "count": 5}, {"weight": 1.25, "count": 4},
-      {"weight": 15, "count": 4}, {"weight": 2.5, "count": 6}, {"weight": 10, "count": 4},
-      {"weight": 25, "count": 1}
-    ],
-    "stations": [{"name": "a", "bar": 20}, {"name": "b", "bar": 20}, {"name": "c", "bar": 15}]
-  }
-  `
+// A gym with stations a, b and c, and the targets that its class asks for. Weights are in
+// hundredths, and a target is the heaviest bar plus fewer than `steps` steps.
+data Class { plates: List<(Int, Int)>, bars: [Int; 3], step: Int, steps: Int, requests: Int }
 
-fn busy_gym_referee() -> Referee {
-  Referee(
-    [(500, 6), (2000, 5), (125, 4), (1500, 4), (250, 6), (1000, 4), (2500, 1)],
-    [("a", 2000), ("b", 2000), ("c", 1500)],
-  )
+const kilogram_class = Class {
+  plates: [(500, 6), (2000, 5), (125, 4), (1500, 4), (250, 6), (1000, 4), (2500, 1)],
+  bars: [2000, 2000, 1500],
+  step: 250,
+  steps: 40,
+  requests: 150,
+}
+
+// Station c has a 15 kg bar, so no target can be split evenly between its ends.
+const pound_class = Class {
+  plates: [(4500, 8), (3500, 3), (2500, 4), (1000, 8), (500, 6), (250, 5), (5500, 0)],
+  bars: [4500, 4500, 3307],
+  step: 500,
+  steps: 60,
+  requests: 60,
+}
+
+// There are 16 kinds of plate, and many targets would take more than 24 at each end.
+const crowded_class = Class {
+  plates: List.filled_by(16, kind => (10 + kind, 12 + kind % 3)),
+  bars: [100, 100, 101],
+  step: 2,
+  steps: 600,
+  requests: 30,
+}
+
+const station_names = ["a", "b", "c"]
+
+fn decimal(hundredths: Int) -> Text { "{hundredths / 100}.{(hundredths % 100).zero_pad(2)}" }
+
+fn Class.stations(self) -> List<(Str, Int)> {
+  List.filled_by(3, at => (station_names[at], @bars[at]))
+}
+
+fn Class.gym_file(self) -> Text {
+  plates = @plates.map(((weight, count)) => "\{\"weight\":{decimal(weight)},\"count\":{count}}")
+  stations = @stations().map(((name, bar)) => "\{\"name\":\"{name}\",\"bar\":{decimal(bar)}}")
+  "\{\"plates\":[{plates.join(",")}],\"stations\":[{stations.join(",")}]}"
+}
+
+fn Class.target(self, edit rng: random.Rng) -> Int {
+  max(@bars[0], max(@bars[1], @bars[2])) + @step * rng.below(@steps)
 }
 
 data Exchange { station: Text, request: Text, reply: List<Text> }
@@ -237,18 +267,19 @@ fn repeat(history: [Exchange], at: Size) {
 
 test "a class can follow every reply, despite late datagrams and power failures" {
   set_time_limit(120s)
-  var rng = random.new(each(1, 2, 3, 4)), referee = busy_gym_referee(), history = List<Exchange>()
-  var turns = 0, substitutes = 0
-  with_gym(busy_gym, () => {
-    for number in 1..=150 {
-      station = ["a", "b", "c"][rng.below(3)]
+  class = each(kilogram_class, pound_class, crowded_class)
+  var rng = random.new(each(1, 2, 3, 4)), referee = Referee(class.plates, class.stations())
+  var history = List<Exchange>(), turns = 0, substitutes = 0
+  with_gym(class.gym_file(), () => {
+    for number in 1..=class.requests {
+      station = station_names[rng.below(3)]
       var request = "clear {station} {number}", targets = Map<Text, Int>()
       if rng.below(6) > 0 {
         request = "plan {station} {number}"
         for lifter in 0..=rng.below(5) {
-          target = 2000 + 250 * rng.below(40)
+          target = class.target(edit rng)
           targets["lifter{lifter}"] = target
-          request.add(" lifter{lifter}={target / 100}.{(target % 100).zero_pad(2)}")
+          request.add(" lifter{lifter}={decimal(target)}")
         }
       }
 
@@ -269,10 +300,15 @@ test "a class can follow every reply, despite late datagrams and power failures"
 
       repeat(history, max(history.size - 1 - rng.below(8), 0))
       referee.check_stock(send("stock"))
-      for shown in ["a", "b", "c"] { referee.check_show(shown, send("show {shown}")) }
+      for shown in station_names { referee.check_show(shown, send("show {shown}")) }
     }
   })
 
   // The plates were scarce enough to try both outcomes often.
   expect turns / 10 < substitutes < turns - turns / 10
+  if class == crowded_class {
+    expect history.any(
+      exchange => exchange.reply.any(line => line.cut_text("stack=").1?.count(",") == 23)
+    )
+  }
 }

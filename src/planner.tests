@@ -124,3 +124,51 @@ test "a plan nearly always has the fewest moves, and is never far off" {
   expect wasted.all(moves => 0 <= moves <= 3)
   expect wasted.count(moves => moves == 0) >= 95
 }
+
+// ## At the limits
+
+type PlateUnits = Int where 1 <= it <= 40
+type PairCount = Int where 0 <= it <= 26
+
+// Plans a round from a random bar, and checks all but its number of moves against the model.
+fn check_round(edit rng: random.Rng, free: [Pairs], lifters: Size) -> List<Turn> {
+  var shuffled = free.flat_map(pairs => List.filled(pairs.count, pairs.weight))
+  rng.shuffle(edit shuffled)
+  start: Stack = shuffled.first_items(rng.below(25))
+
+  // A target may be an odd number of hundredths over the bar, or more than any stack can make.
+  loads = smallest_sizes(free).filter_map((load, plates) => if plates <= 24 { load } else { none })
+  heaviest = loads.max() else panic("0 is a load")
+  targets = List.filled_by(lifters, _ => Weight.units(707 + rng.below(2 * heaviest + 50)))
+
+  turns = plan(7.07, start, free, targets)
+  expect turns.map(planned => planned.lifter).sorted() == List.filled_by(lifters, i => i)
+  for planned in turns {
+    target = targets[planned.lifter]
+    expect load_of(planned.stack) == loads.filter(load => 707 + 2 * load <= target.units).max()
+    expect free.all(pairs => planned.stack.count(plate => plate == pairs.weight) <= pairs.count)
+    expect planned.stack.all(plate => free.any(pairs => pairs.weight == plate))
+  }
+
+  turns
+}
+
+test "any gym's lifters get the nearest weights" (kinds: List<(PlateUnits, PairCount)>, seed: u8) {
+  set_time_limit(120s)
+  counts = Map.of_pairs(kinds.map(((units, count)) => (Int(units), Int(count))))
+  free = counts.map((units, count) => Pairs { weight: Weight.units(units), count })
+  var rng = random.new(Int(seed))
+  _ = check_round(edit rng, free.first_items(16), 1 + rng.below(max_lifters))
+}
+
+test "so do they with 16 kinds of plate, full bars and more loadings than are offered" {
+  set_time_limit(120s)
+  var rng = random.new(1), turns = List<Turn>()
+  pairs_of_each = each(2, 25)
+  free = List.filled_by(16, kind => Pairs { weight: Weight.units(40 - kind), count: pairs_of_each })
+  for lifters in 1..=max_lifters { turns.append(check_round(edit rng, free, lifters)) }
+
+  loader = Loader(free, 24 * 40)
+  expect turns.any(planned => planned.stack.size == 24)
+  expect turns.any(planned => loader.loadings(load_of(planned.stack)).size == 256)
+}

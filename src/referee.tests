@@ -90,15 +90,21 @@ fn Referee.free_for(self, station: Str, plate: Int) -> Int {
   free
 }
 
+// An end of a bar has room for 24 plates.
 fn Referee.possible_weights(self, station: Str) -> List<Int> {
-  var totals = Set.of([@bar(station).weight])
+  var fewest_pairs = Map.of_pairs([(@bar(station).weight, 0)])
   for plate, _ in @owned {
     for _ in 0..@free_for(station, plate) / 2 {
-      totals.extend(totals.keys().map(total => total + 2 * plate))
+      for total, pairs in copy fewest_pairs {
+        more = total + 2 * plate
+        if pairs < 24 {
+          fewest_pairs[more] = min(pairs + 1, fewest_pairs.get(more) else 24)
+        }
+      }
     }
   }
 
-  totals.keys()
+  fewest_pairs.keys()
 }
 
 fn Bar.change(edit self, remove: [Int], add: [Int]) {
