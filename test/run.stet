@@ -10,11 +10,14 @@ const stations = 64
 const lifters = 8
 
 // Sixteen close weights can make each target in very many ways, which is the planner's worst case.
+// Weights here are in hundredths.
+const plate_weights = List.filled_by(16, i => 3000 + 100 * i + 7 * i * i % 100)
+
+fn decimal(hundredths: Int) -> Text { "{hundredths / 100}.{(hundredths % 100).zero_pad(2)}" }
+
+// There are enough of each plate for every station to fill its bar with them.
 fn largest_gym() -> Text {
-  plates = List.filled_by(
-    16,
-    i => "\{\"weight\":{30 + i}.{(7 * i * i % 100).zero_pad(2)},\"count\":65535}",
-  )
+  plates = plate_weights.map(weight => "\{\"weight\":{decimal(weight)},\"count\":65535}")
   bars = List.filled_by(stations, i => "\{\"name\":\"{long_name(i)}\",\"bar\":20}")
   "\{\"plates\":[{plates.join(",")}],\"stations\":[{bars.join(",")}]}"
 }
@@ -22,13 +25,66 @@ fn largest_gym() -> Text {
 fn long_name(number: Int) -> Text { "{number}".pad_start(32, 'x') }
 
 // Two stations have full bars. The rest are light, which keeps this quick in a development build.
-fn largest_request(station: Int, round: Int) -> Text {
-  targets = List.filled_by(lifters, i => {
-    weight = if station < 2 { 2000 - i * (station + 40 * round) } else { 80 + 4 * i + round }
-    "{long_name(i)}={weight}"
-  })
+fn target(station: Int, round: Int, lifter: Int) -> Int {
+  100 * if station < 2 { 2000 - lifter * (station + 40 * round) } else { 80 + 4 * lifter + round }
+}
 
+fn largest_request(station: Int, round: Int) -> Text {
+  targets = List.filled_by(lifters, i => "{long_name(i)}={decimal(target(station, round, i))}")
   "plan {long_name(station)} {round} {targets.join(" ")}"
+}
+
+// Returns each weight up to 2000 that the bar can have, with at most 24 plates at each end.
+fn possible_weights() -> List<Int> {
+  var fewest_pairs = List.filled(200_001, 25)
+  fewest_pairs[2000] = 0
+  for total in 2000..fewest_pairs.size by 2 {
+    for plate in plate_weights {
+      if fewest_pairs.get(total - 2 * plate) is some(pairs) {
+        fewest_pairs[total] = min(fewest_pairs[total], pairs + 1)
+      }
+    }
+  }
+
+  List.filled_by(fewest_pairs.size, total => total).filter(total => fewest_pairs[total] <= 24)
+}
+
+// Returns the weights in a field such as add=20,2.5.
+fn field(line: Str, name: Str) -> List<Int> {
+  rest = line.cut_text(" {name}=").1 else panic("there's no {name} in {line}")
+  list = rest.cut(' ').0
+  if list == "-" { return [] }
+  list.split(',').map(number => {
+    (whole, fraction) = number.cut('.')
+    "{whole}{(fraction else "").pad_end(2, '0')}".to_int() else panic("{number} isn't a weight")
+  })
+}
+
+// Follows a plan's changes, and checks that each lifter gets the nearest possible weight.
+fn check_plan(plan: Str, station: Int, round: Int, possible: [Int]) {
+  lines = plan.lines()
+  if lines.size != 1 + lifters or plan.size > 8000 { panic("a plan has the wrong size") }
+  var on_bar = field(lines[0], "start"), waiting = List.filled_by(lifters, lifter => lifter)
+  for line in lines[1..] {
+    at = waiting.find_where(lifter => line.starts_with("turn {long_name(lifter)} "))
+      else panic("nobody is waiting for {line}")
+    wanted = target(station, round, waiting.remove(at))
+    for plate in field(line, "remove") {
+      if on_bar.pop() != plate { panic("that isn't the outer plate in {line}") }
+    }
+
+    on_bar.extend(field(line, "add"))
+    weight = 2000 + 2 * on_bar.sum()
+    if on_bar != field(line, "stack") or [weight] != field(line, "weight") {
+      panic("the changes don't give what's stated in {line}")
+    }
+
+    if not on_bar.all(plate => plate_weights.has(plate)) { panic("there's no such plate: {line}") }
+    nearest = possible[possible.partition_point(total => total <= wanted) - 1]
+    if weight != nearest { panic("{decimal(nearest)} could have been made for {line}") }
+    mark = if weight == wanted { " exact " } else { " SUBSTITUTE " }
+    if not line.contains(mark) { panic("the mark is wrong in {line}") }
+  }
 }
 
 fn start_server(port: net.Port) -> exec.Child {
@@ -53,8 +109,10 @@ fn ask(port: net.Port, request: Str) -> Text {
 fn plan_round(port: net.Port, round: Int) -> List<Text> {
   began = Clock.monotonic()
   plans = tasks.map_index(stations, station => ask(port, largest_request(station, round)))
-  if not plans.all(plan => plan.count("\nturn ") == lifters) { panic("a plan is incomplete") }
   Console.line("round {round} took {Clock.monotonic() - began}")
+  possible = possible_weights()
+  for station, plan in plans { check_plan(plan, station, round, possible) }
+
   plans
 }
 
