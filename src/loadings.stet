@@ -2,8 +2,10 @@
 // since with one 20 and two 15s, only the 15s make 30.
 //
 // A `load` here is the weight of the plates at one end of a bar, in hundredths.
+part proofs/loadings
+
 import ./gym { max_plate_kinds }
-import ./stacks { max_plates }
+import ./stacks { Stack, end_load, max_plates }
 import ./weights { Weight }
 
 // A set may have this many more plates than the smallest one that makes its load. Without a limit,
@@ -16,6 +18,15 @@ const max_loadings = 256
 const impossible: u8 = max_plates + 1
 
 pub data Pairs { weight: Weight, count: Size }
+
+// Whether `free` has all of a stack's plates.
+pub spec fn can_supply(free: [Pairs], stack: [Weight]) -> Bool {
+  every plate in stack {
+    any pairs in free {
+      pairs.weight == plate and stack.count(it => it == plate) <= pairs.count
+    }
+  }
+}
 
 // How many plates of each kind are at one end, in no particular order. A kind is a position in a
 // Loader's `supply`.
@@ -30,25 +41,46 @@ pub type Loader {
   // kinds.
   fewest: List<List<u8>>,
 }
+  claim @supply.size <= max_plate_kinds and is_table(@supply, @fewest)
+
+pub spec fn Loader.max_load(self) -> Int { @fewest[0].size - 1 }
 
 // The Loader can answer for any load up to `max_load`.
 pub fn Loader.new(free: [Pairs], max_load: Size) -> Loader {
   require free.size <= max_plate_kinds
 
+  claim is_permutation(result.supply, free) and result.max_load() == max_load
+
   supply = free.sorted_by(pairs => pairs.weight)
   var fewest: List<List<u8>> = [List.filled(max_load + 1, impossible)]
   fewest[0][0] = 0
-  for kind, pairs in supply { fewest.push(with_kind(fewest[kind], pairs)) }
+  for kind, pairs in supply {
+    invariant is_table(supply[..kind], fewest) and fewest[0].size == max_load + 1
+
+    fewest.push(with_kind(fewest[kind], pairs))
+  }
 
   Loader { supply, fewest }
 }
 
 // Returns the row of `fewest` that follows `lighter`.
 fn with_kind(lighter: [u8], pairs: Pairs) -> List<u8> {
+  proved require every plates in lighter { plates <= impossible }
+
+  claim is_next_row(lighter, pairs, result)
+
   var row = copy lighter
   for count in 1..=min(pairs.count, max_plates) {
+    invariant row.size == lighter.size
+    invariant every load, plates in row { plates == fewest_with(lighter, pairs, count - 1, load) }
+
     added = count * pairs.weight.units
     for load in added..row.size {
+      invariant row.size == lighter.size
+      invariant every other, plates in row {
+        plates == fewest_with(lighter, pairs, if other < load { count } else { count - 1 }, other)
+      }
+
       row[load] = min(row[load], lighter[load - added] + u8(count))
     }
   }
@@ -58,6 +90,15 @@ fn with_kind(lighter: [u8], pairs: Pairs) -> List<u8> {
 
 // Returns the heaviest load that can be made and isn't over `limit`.
 pub fn Loader.heaviest(self, limit: Size) -> Size {
+  proved require limit <= @max_load()
+
+  claim result <= limit
+  claim every stack: Stack {
+    if can_supply(@supply, stack) and end_load(stack) <= limit { end_load(stack) <= result }
+  } by {
+    table_has_stack(self, @supply.size, stack)
+  }
+
   @fewest[@supply.size][..limit + 1].find_last_where(plates => plates != impossible)
     else panic("a load of 0 takes no plates")
 }

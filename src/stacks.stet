@@ -14,6 +14,9 @@ pub fn loaded_weight(bar: Weight, stack: Stack) -> Amount {
   bar + Amount.units(stack.sum(plate => plate.units)) * 2
 }
 
+// The weight of the plates at one end, in hundredths.
+pub spec fn end_load(stack: [Weight]) -> Int { stack.sum(plate => plate.units) }
+
 pub fn count(stack: Stack, weight: Weight) -> Size { stack.count(plate => plate == weight) }
 
 // What to do at each end of the bar. Both lists are in the order that the plates are handled.

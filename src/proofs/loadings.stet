@@ -1,0 +1,91 @@
+// What a Loader's table holds, and why it misses no stack.
+part of loadings
+
+// The fewest plates that make `load` from the lighter kinds and at most `most` of these.
+spec fn fewest_with(lighter: [u8], pairs: Pairs, most: Int, load: Int) -> Int {
+  require 0 <= load < lighter.size
+  decreases most
+
+  claim 0 <= result <= lighter[load]
+
+  if most <= 0 { return lighter[load] }
+  with_fewer = fewest_with(lighter, pairs, most - 1, load)
+  rest = load - most * pairs.weight.units
+  if rest < 0 { with_fewer } else { min(with_fewer, lighter[rest] + most) }
+}
+
+spec fn is_next_row(lighter: [u8], pairs: Pairs, row: [u8]) -> Bool {
+  row.size == lighter.size and every load, plates in row {
+    plates <= impossible
+      and plates == fewest_with(lighter, pairs, min(pairs.count, max_plates), load)
+  }
+}
+
+spec fn is_table(supply: [Pairs], fewest: [List<u8>]) -> Bool {
+  fewest.size == supply.size + 1
+    and fewest[0].size > 0
+    and (every row in fewest { row.size == fewest[0].size and row[0] == 0 })
+    and (every load in 1..fewest[0].size { fewest[0][load] == impossible })
+    and every kind, pairs in supply { is_next_row(fewest[kind], pairs, fewest[kind + 1]) }
+}
+
+proof fn no_count_is_better(lighter: [u8], pairs: Pairs, most: Int, load: Int, count: Int) {
+  require 0 <= count <= most and 0 <= count * pairs.weight.units <= load < lighter.size
+  decreases most
+
+  claim fewest_with(lighter, pairs, most, load)
+    <= lighter[load - count * pairs.weight.units] + count
+
+  if count < most { no_count_is_better(lighter, pairs, most - 1, load, count) }
+}
+
+proof fn without_weight(stack: [Weight], weight: Weight) {
+  spec rest = stack.filter(plate => plate != weight)
+  spec count = stack.count(plate => plate == weight)
+  claim rest.size == stack.size - count
+  claim end_load(rest) == end_load(stack) - count * weight.units
+  claim every other: Weight {
+    if other != weight {
+      rest.count(plate => plate == other) == stack.count(plate => plate == other)
+    }
+  }
+}
+
+proof fn table_has_stack(loader: Loader, kinds: Int, stack: [Weight]) {
+  require 0 <= kinds <= loader.supply.size
+  decreases kinds
+
+  claim if can_supply(loader.supply[..kinds], stack)
+      and stack.size <= max_plates
+      and end_load(stack) <= loader.max_load() {
+    end_load(stack) >= 0 and loader.fewest[kinds][end_load(stack)] <= stack.size
+  }
+
+  if not can_supply(loader.supply[..kinds], stack) { return }
+  if stack.size > max_plates or end_load(stack) > loader.max_load() { return }
+  if kinds == 0 {
+    prove stack.is_empty() by {
+      if stack.size > 0 { prove stack.has(stack[0]) }
+    }
+
+    return
+  }
+
+  pairs = loader.supply[kinds - 1]
+  lighter = loader.fewest[kinds - 1]
+  most = min(pairs.count, max_plates)
+  count = stack.count(plate => plate == pairs.weight)
+  prove end_load(stack) >= 0
+  prove loader.fewest[kinds][end_load(stack)] == fewest_with(lighter, pairs, most, end_load(stack))
+  if count > pairs.count {
+    prove can_supply(loader.supply[..kinds - 1], stack)
+    table_has_stack(loader, kinds - 1, stack)
+    return
+  }
+
+  rest = stack.filter(plate => plate != pairs.weight)
+  without_weight(stack, pairs.weight)
+  prove can_supply(loader.supply[..kinds - 1], rest)
+  table_has_stack(loader, kinds - 1, rest)
+  no_count_is_better(lighter, pairs, most, end_load(stack), count)
+}
