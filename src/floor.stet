@@ -134,9 +134,29 @@ spec fn Floor.only_changes(self, before: Floor, name: Name) -> Bool {
     and every at, station in before.stations { station.name == name or @stations[at] == station }
 }
 
+spec fn Floor.held_by_others(self, name: Name, weight: Weight) -> Int {
+  @stations.sum(station => match station.activity {
+    :lifting(round) if station.name != name => round.pairs_needed(weight)
+    else => 0
+  })
+}
+
 // The pairs that no other station holds. An odd plate has no partner, so it's never used.
 fn Floor.free_for(self, at: Size) -> List<Pairs> {
   require at < @stations.size
+
+  claim loadings.lists_each_once(result)
+
+  // They're all that the others don't hold, and no more.
+  claim result.size == @stock.size
+  claim every kind, plates in @stock {
+    result[kind].weight == plates.weight
+      and result[kind].count
+        == plates.count / 2 - @held_by_others(@stations[at].name, plates.weight)
+  }
+
+  // They include what's on this station's bar.
+  claim loadings.can_supply(result, @stations[at].last_stack())
 
   @stock.map(plates => {
     held_by_others = pairs_held(@stations, plates.weight) - @stations[at].pairs_held(plates.weight)

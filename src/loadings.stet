@@ -19,6 +19,12 @@ const impossible: u8 = max_plates + 1
 
 pub data Pairs { weight: Weight, count: Size }
 
+pub spec fn lists_each_once(free: [Pairs]) -> Bool {
+  every at, pairs in free {
+    every earlier in 0..at { free[earlier].weight != pairs.weight }
+  }
+}
+
 // Whether `free` has all of a stack's plates.
 pub spec fn can_supply(free: [Pairs], stack: [Weight]) -> Bool {
   every plate in stack {
@@ -34,6 +40,24 @@ pub type Loading = [u8; max_plate_kinds]
 
 pub const no_plates: Loading = [0; max_plate_kinds]
 
+pub spec fn plate_count(loading: Loading) -> Int { loading.sum(count => Int(count)) }
+
+pub spec fn load_made(supply: [Pairs], loading: Loading) -> Int {
+  range_list(0, min(supply.size, max_plate_kinds))
+    .sum(kind => loading[kind] * supply[kind].weight.units)
+}
+
+// Whether `supply` has a loading's plates, and a bar has room for them.
+pub spec fn can_use(supply: [Pairs], loading: Loading) -> Bool {
+  plate_count(loading) <= max_plates and every kind in 0..max_plate_kinds {
+    loading[kind] <= if kind < supply.size { supply[kind].count } else { 0 }
+  }
+}
+
+pub spec fn makes(supply: [Pairs], loading: Loading, load: Int) -> Bool {
+  can_use(supply, loading) and load_made(supply, loading) == load
+}
+
 pub type Loader {
   pub readonly supply: List<Pairs>,  // lightest first
 
@@ -44,6 +68,10 @@ pub type Loader {
   claim @supply.size <= max_plate_kinds and is_table(@supply, @fewest)
 
 pub spec fn Loader.max_load(self) -> Int { @fewest[0].size - 1 }
+
+pub spec fn Loader.can_make(self, load: Int) -> Bool {
+  0 <= load <= @max_load() and @fewest[@supply.size][load] < impossible
+}
 
 // The Loader can answer for any load up to `max_load`.
 pub fn Loader.new(free: [Pairs], max_load: Size) -> Loader {
@@ -92,7 +120,7 @@ fn with_kind(lighter: [u8], pairs: Pairs) -> List<u8> {
 pub fn Loader.heaviest(self, limit: Size) -> Size {
   proved require limit <= @max_load()
 
-  claim result <= limit
+  claim result <= limit and @can_make(result)
   claim every stack: Stack {
     if can_supply(@supply, stack) and end_load(stack) <= limit { end_load(stack) <= result }
   } by {
@@ -105,9 +133,17 @@ pub fn Loader.heaviest(self, limit: Size) -> Size {
 
 // Returns the ways to make `load`, with the smallest sets first.
 pub fn Loader.loadings(self, load: Size) -> List<Loading> {
+  proved require @can_make(load)
+
+  claim 1 <= result.size <= max_loadings
+  claim every loading in result { makes(@supply, loading, load) }
+
   smallest = Int(@fewest[@supply.size][load])
   var found = List<Loading>()
   for size in smallest..=min(smallest + max_spare_plates, max_plates) {
+    invariant found.size <= max_loadings and (size == smallest or found.size > 0)
+    invariant every loading in found { makes(@supply, loading, load) }
+
     @collect(edit found, no_plates, @supply.size, load, size)
   }
 
@@ -124,7 +160,16 @@ fn Loader.collect(
   load: Int,
   size: Int,
 ) {
+  proved require kinds <= @supply.size and 0 <= load <= @max_load() and found.size <= max_loadings
+  proved require can_use(@supply, chosen) and 0 <= size <= max_plates - plate_count(chosen)
+  proved require every kind in 0..kinds { chosen[kind] == 0 }
   decreases kinds
+
+  claim old found.size <= found.size <= max_loadings
+  claim if @fewest[kinds][load] == size { found.size > 0 }
+  claim every loading in found {
+    (old found).has(loading) or makes(@supply, loading, load_made(@supply, chosen) + load)
+  }
 
   if found.size == max_loadings or @fewest[kinds][load] > size { return }
   if load == 0 {
@@ -134,9 +179,17 @@ fn Loader.collect(
 
   kind = kinds - 1
   Pairs { weight, count: free } = @supply[kind]
-  for count in reverse 0..=min(min(free, size), load / weight.units) {
+  spec best = best_count(@fewest[kind], @supply[kind], min(free, max_plates), load)
+  for count in reverse 0..min(min(free, size), load / weight.units) + 1 {
+    invariant old found.size <= found.size <= max_loadings
+    invariant if @fewest[kinds][load] == size and count <= best { found.size > 0 }
+    invariant every loading in found {
+      (old found).has(loading) or makes(@supply, loading, load_made(@supply, chosen) + load)
+    }
+
     var next = chosen
     next[kind] = u8(count)
+    proof one_kind_differs(@supply, chosen, next, kind)
 
     // allow(deep-input): there is one level for each kind of plate.
     @collect(edit found, next, kind, load - count * weight.units, size - count)

@@ -2,7 +2,11 @@
 //
 // For each subset of the round's loads, it keeps the cheapest routes that cover just those loads,
 // and extends them by one turn at a time. So its work is bounded, but it can miss the best plan.
-import ./loadings { Loader, Loading, Pairs, no_plates }
+import ./gym
+import ./loadings {
+  Loader, Loading, Pairs, can_supply, can_use, lists_each_once, load_made, makes, no_plates,
+  plate_count,
+}
 import ./stacks { Stack }
 import ./weights { Weight }
 
@@ -35,6 +39,7 @@ data Link { load: Size, previous: Size, kept: Size }
 // `start` is on the bar, and its plates are among the free ones.
 pub fn plan(bar: Weight, start: Stack, free: [Pairs], targets: [Weight]) -> List<Turn> {
   require targets.size <= max_lifters, targets.all(target => target >= bar)
+  proved require lists_each_once(free) and can_supply(free, start)
 
   limits = targets.map(target => (target - bar).units / 2)
   loader = Loader(free, limits.max() else return [])
@@ -43,6 +48,10 @@ pub fn plan(bar: Weight, start: Stack, free: [Pairs], targets: [Weight]) -> List
   // Lifters with the same load go one after another, so the search needs each load only once.
   var loads = lifter_loads.sorted()
   loads.dedup()
+  prove every limit in limits { limit <= loader.max_load() }
+  prove every load in lifter_loads { loader.can_make(load) }
+  prove every load in loads { lifter_loads.has(load) }
+  prove every load in loads { loader.can_make(load) }
 
   first = starting_route(loader.supply, start)
   routes = search(first, loads.map(load => choices(loader, first, load)))
@@ -59,11 +68,28 @@ pub fn plan(bar: Weight, start: Stack, free: [Pairs], targets: [Weight]) -> List
 
 // The plates that are already on have their order, so each is a layer.
 fn starting_route(supply: [Pairs], start: Stack) -> Route {
+  proved require supply.size <= gym.max_plate_kinds
+    and lists_each_once(supply)
+    and can_supply(supply, start)
+
+  claim result.last is none
+  claim every layer in result.layers { can_use(supply, layer) }
+
   var on_bar = no_plates, layers = List<Loading>()
   layers.push(on_bar)
-  for plate in start {
+  for at, plate in start {
+    invariant plate_count(on_bar) == at and can_use(supply, on_bar)
+    invariant every kind, pairs in supply {
+      on_bar[kind] == start[..at].count(it => it == pairs.weight)
+    }
+
+    invariant every layer in layers { can_use(supply, layer) }
+
     kind = supply.find_where(pairs => pairs.weight == plate)
       else panic("a station's own plates are free for it")
+    prove start[..at + 1].count(it => it == plate) <= start.count(it => it == plate)
+    prove start.count(it => it == plate) <= supply[kind].count
+    prove on_bar[kind] < supply[kind].count
     on_bar[kind] += 1
     layers.push(on_bar)
   }
@@ -78,10 +104,21 @@ fn starting_route(supply: [Pairs], start: Stack) -> Route {
 
 // Plates that are already on and make the load can stay, however many they are.
 fn choices(loader: Loader, first: Route, load: Size) -> List<Loading> {
+  proved require loader.can_make(load)
+  proved require every layer in first.layers { can_use(loader.supply, layer) }
+
+  claim result.size > 0 and every loading in result { makes(loader.supply, loading, load) }
+
   var found = loader.loadings(load)
   for layer in first.layers {
+    invariant found.size > 0 and every loading in found { makes(loader.supply, loading, load) }
+
     var total = 0
-    for kind, pairs in loader.supply { total += layer[kind] * pairs.weight.units }
+    for kind, pairs in loader.supply {
+      invariant total == load_made(loader.supply[..kind], layer)
+
+      total += layer[kind] * pairs.weight.units
+    }
 
     if total == load { found.push_unique(layer) }
   }

@@ -40,6 +40,8 @@ pub fn Round.plan(
   lifters: Lifters,
   free: [Pairs],
 ) -> Round {
+  proved require loadings.lists_each_once(free) and loadings.can_supply(free, start)
+
   claim result.number == number and result.bar == bar
   claim result.start == start and result.lifters == lifters
 

@@ -89,3 +89,36 @@ proof fn table_has_stack(loader: Loader, kinds: Int, stack: [Weight]) {
   table_has_stack(loader, kinds - 1, rest)
   no_count_is_better(lighter, pairs, most, end_load(stack), count)
 }
+
+// How many of these plates are in the set that `fewest_with` counts.
+spec fn best_count(lighter: [u8], pairs: Pairs, most: Int, load: Int) -> Int {
+  require 0 <= load < lighter.size and most >= 0
+  decreases most
+
+  claim 0 <= result <= most and 0 <= result * pairs.weight.units <= load
+  claim fewest_with(lighter, pairs, most, load)
+    == lighter[load - result * pairs.weight.units] + result
+
+  if most == 0 { return 0 }
+  if fewest_with(lighter, pairs, most, load) < fewest_with(lighter, pairs, most - 1, load) {
+    return most
+  }
+
+  best_count(lighter, pairs, most - 1, load)
+}
+
+pub proof fn one_kind_differs(supply: [Pairs], before: Loading, after: Loading, kind: Int) {
+  require 0 <= kind < supply.size <= max_plate_kinds
+  require every other in 0..max_plate_kinds { other == kind or before[other] == after[other] }
+
+  spec added = after[kind] - before[kind]
+  claim plate_count(after) == plate_count(before) + added
+  claim load_made(supply, after) == load_made(supply, before) + added * supply[kind].weight.units
+
+  sum_differs_at(
+    range_list(0, supply.size),
+    kind,
+    other => before[other] * supply[other].weight.units,
+    other => after[other] * supply[other].weight.units,
+  )
+}
