@@ -2,7 +2,9 @@
 //
 // For each subset of the round's loads, it keeps the cheapest routes that cover just those loads,
 // and extends them by one turn at a time. So its work is bounded, but it can miss the best plan.
-import ./gym
+part proofs/planner
+
+import ./gym { max_plate_kinds }
 import ./loadings {
   Loader, Loading, Pairs, can_supply, can_use, lists_each_once, load_made, makes, no_plates,
   plate_count,
@@ -24,12 +26,13 @@ data Cost is Ordered { moved: Int, held: Int, left_on: Int }
 
 // Some turns of a round. Plates that go on together aren't given an order until a later turn takes
 // some of them off, so that those can be put on the outside.
-data Route {
+type Route {
   cost: Cost,
   held: Loading,          // the most of each kind that has been on the bar
   layers: List<Loading>,  // the bar now, where each layer includes all that are inside it
   last: Link?,            // none before the first turn
 }
+  claim are_nested(@layers)
 
 // A route's last turn is for `loads[load]`. It leaves `kept` plates in place, from the route that's
 // at `previous` among those without that load.
@@ -68,7 +71,7 @@ pub fn plan(bar: Weight, start: Stack, free: [Pairs], targets: [Weight]) -> List
 
 // The plates that are already on have their order, so each is a layer.
 fn starting_route(supply: [Pairs], start: Stack) -> Route {
-  proved require supply.size <= gym.max_plate_kinds
+  proved require supply.size <= max_plate_kinds
     and lists_each_once(supply)
     and can_supply(supply, start)
 
@@ -84,6 +87,7 @@ fn starting_route(supply: [Pairs], start: Stack) -> Route {
     }
 
     invariant every layer in layers { can_use(supply, layer) }
+    invariant are_nested(layers) and layers[layers.size - 1] == on_bar
 
     kind = supply.find_where(pairs => pairs.weight == plate)
       else panic("a station's own plates are free for it")
@@ -129,17 +133,45 @@ fn choices(loader: Loader, first: Route, load: Size) -> List<Loading> {
 // Returns the routes for each subset of the loads, cheapest first. A subset's number has a bit for
 // each of its loads.
 fn search(first: Route, choices_by_load: [List<Loading>]) -> List<List<Route>> {
+  proved require first.last is none and choices_by_load.size <= max_lifters
+  proved require every load_choices in choices_by_load { load_choices.size > 0 }
+
+  claim result.size == 1 << choices_by_load.size and are_linked(result)
+  claim every found in result {
+    every route in found { route.ends_with_one_of(choices_by_load) }
+  }
+
   subsets = 1 << choices_by_load.size
   width = max_routes / subsets
   var routes: List<List<Route>> = [[first]]
   for subset in 1..subsets {
+    invariant routes.size == subset and are_linked(routes)
+    invariant every found in routes {
+      every route in found { route.ends_with_one_of(choices_by_load) }
+    }
+
     var best = List<Route>()
 
     // A tie goes to the route that's found first, so the heavier load comes last.
     for load, load_choices in reverse choices_by_load {
+      invariant best.size > 0 or subset >> load == 0
+      invariant every found in best {
+        found.is_linked(routes, subset) and found.ends_with_one_of(choices_by_load)
+      }
+
       if (subset & (1 << load)) == 0 { continue }
       for previous, route in routes[subset - (1 << load)] {
-        for loading in load_choices {
+        invariant best.size > 0 or previous == 0
+        invariant every found in best {
+          found.is_linked(routes, subset) and found.ends_with_one_of(choices_by_load)
+        }
+
+        for at, loading in load_choices {
+          invariant best.size > 0 or at == 0
+          invariant every found in best {
+            found.is_linked(routes, subset) and found.ends_with_one_of(choices_by_load)
+          }
+
           kept = route.can_keep(loading)
           cost = route.cost_after(kept, loading)
           if best.size == width and cost >= best[width - 1].cost { continue }
@@ -162,7 +194,12 @@ fn search(first: Route, choices_by_load: [List<Loading>]) -> List<List<Route>> {
 // Returns the plates that can stay on when the bar changes to `next`. Those are the layers that it
 // includes whole, and whatever it includes of the first one that it doesn't.
 fn Route.can_keep(self, next: Loading) -> Loading {
-  for layer in @layers {
+  claim is_within(result, next) and is_within(result, @on_bar())
+  claim every layer in @layers { is_within(layer, result) or is_within(result, layer) }
+
+  for at, layer in @layers {
+    invariant every inner in 0..at { is_within(@layers[inner], next) }
+
     kept = common(layer, next)
     if kept != layer { return kept }
   }
@@ -181,6 +218,12 @@ fn Route.cost_after(self, kept: Loading, next: Loading) -> Cost {
 }
 
 fn Route.extended(self, kept: Loading, next: Loading, cost: Cost, last: Link) -> Route {
+  proved require is_within(kept, next)
+
+  claim result.cost == cost and result.last == last and result.on_bar() == next
+  claim result.layers.has(kept)
+  claim every layer in @layers { result.layers.has(layer) or not is_within(layer, kept) }
+
   var layers = @layers.filter(layer => common(layer, kept) == layer)
   layers.push_unique(kept)
   layers.push_unique(next)
@@ -217,6 +260,9 @@ fn arrange(supply: [Pairs], inner: [Weight], layers: [Loading]) -> Stack {
 fn size(loading: Loading) -> Size { loading.sum(count => Int(count)) }
 
 fn common(a: Loading, b: Loading) -> Loading {
+  claim every kind, count in result { count == min(a[kind], b[kind]) }
+  claim (result == a) == is_within(a, b)
+
   var result = a
   for kind, count in b { result[kind] = min(a[kind], count) }
 
