@@ -9,7 +9,7 @@ import ./loadings {
   Loader, Loading, Pairs, can_supply, can_use, lists_each_once, load_made, makes, no_plates,
   plate_count,
 }
-import ./stacks { Stack }
+import ./stacks { Stack, end_load }
 import ./weights { Weight }
 
 pub const max_lifters = 8
@@ -60,7 +60,7 @@ pub fn plan(bar: Weight, start: Stack, free: [Pairs], targets: [Weight]) -> List
   routes = search(first, loads.map(load => choices(loader, first, load)))
 
   var turns = List<Turn>()
-  for (load, stack) in cheapest_stacks(loader.supply, routes) {
+  for (load, stack) in cheapest_stacks(loader.supply, routes, proof_only(loads)) {
     for lifter, lifter_load in lifter_loads {
       if lifter_load == loads[load] { turns.push(Turn { lifter, stack }) }
     }
@@ -232,10 +232,48 @@ fn Route.extended(self, kept: Loading, next: Loading, cost: Cost, last: Link) ->
 
 // Returns the turns of the cheapest whole route, each as a load's position and a stack. It works
 // backward, since each turn decides the order of the plates that it keeps from the one before.
-fn cheapest_stacks(supply: [Pairs], routes: [List<Route>]) -> List<(Size, Stack)> {
+fn cheapest_stacks(
+  supply: [Pairs],
+  routes: [List<Route>],
+  loads: ProofOnly<List<Size>>,
+) -> List<(Size, Stack)> {
+  proved require is_supply(supply) and loads.size <= max_lifters
+  proved require routes.size == 1 << loads.size and are_linked(routes)
+  proved require every found in routes {
+    every route in found { route.makes_one_of(supply, loads) }
+  }
+
+  claim every load in 0..loads.size { result.count(turn => turn.0 == load) == 1 }
+  claim every (load, stack) in result {
+    load < loads.size and end_load(stack) == loads[load] and can_supply(supply, stack)
+  }
+
   var turns = List<(Size, Stack)>(), inner = List<Weight>(), subset = routes.size - 1, position = 0
   while routes[subset][position].last is some(link) {
+    invariant 0 <= subset < routes.size and 0 <= position < routes[subset].size
+    invariant can_grow_into(supply, inner, routes[subset][position].layers)
+    invariant every load in 0..loads.size {
+      turns.count(turn => turn.0 == load) == if has_load(subset, load) { 0 } else { 1 }
+    }
+
+    invariant every (load, stack) in turns {
+      load < loads.size and end_load(stack) == loads[load] and can_supply(supply, stack)
+    }
+
+    decreases subset
+
+    spec route = routes[subset][position]
+    prove route.is_linked(routes, subset) and route.makes_one_of(supply, loads)
     stack = arrange(supply, inner, routes[subset][position].layers)
+    proof has_its_weight(supply, stack, route.on_bar())
+    proof leaves_a_start(
+      supply,
+      stack,
+      route,
+      routes[subset - (1 << link.load)][link.previous],
+      link.kept,
+    )
+    proof without_load(subset, link.load)
     turns.push((link.load, stack))
     inner = stack[..link.kept]
     subset -= 1 << link.load
@@ -247,13 +285,38 @@ fn cheapest_stacks(supply: [Pairs], routes: [List<Route>]) -> List<(Size, Stack)
 
 // Adds the rest of each layer to `inner`, with its heavier plates first.
 fn arrange(supply: [Pairs], inner: [Weight], layers: [Loading]) -> Stack {
+  proved require is_supply(supply) and are_nested(layers) and can_grow_into(supply, inner, layers)
+  proved require can_use(supply, layers[layers.size - 1])
+
+  claim can_grow_into(supply, result, layers)
+  claim includes(supply, result, layers[layers.size - 1])
+
   var stack = copy inner
-  for layer in layers {
+  for at, layer in layers {
+    invariant can_grow_into(supply, stack, layers)
+    invariant every done in 0..at { includes(supply, stack, layers[done]) }
+
     for kind, pairs in reverse supply {
-      while stack.count(plate => plate == pairs.weight) < layer[kind] { stack.push(pairs.weight) }
+      invariant can_grow_into(supply, stack, layers)
+      invariant every done in 0..at { includes(supply, stack, layers[done]) }
+      invariant every done in kind..max_plate_kinds { tally(supply, stack, done) >= layer[done] }
+
+      while stack.count(plate => plate == pairs.weight) < layer[kind] {
+        invariant can_grow_into(supply, stack, layers)
+        invariant every done in 0..at { includes(supply, stack, layers[done]) }
+        invariant every done in kind + 1..max_plate_kinds {
+          tally(supply, stack, done) >= layer[done]
+        }
+
+        decreases layer[kind] - tally(supply, stack, kind)
+
+        proof can_add(supply, stack, layers, at, kind)
+        stack.push(pairs.weight)
+      }
     }
   }
 
+  proof compare_sizes(supply, stack, layers[layers.size - 1])
   stack
 }
 

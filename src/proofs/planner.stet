@@ -1,6 +1,10 @@
 // Why the search always finds a route, and why that route's stacks have the right plates.
 part of planner
 
+spec fn is_supply(supply: [Pairs]) -> Bool {
+  supply.size <= max_plate_kinds and lists_each_once(supply)
+}
+
 spec fn is_within(part: Loading, whole: Loading) -> Bool {
   every kind in 0..max_plate_kinds { part[kind] <= whole[kind] }
 }
@@ -48,4 +52,167 @@ spec fn are_linked(routes: [List<Route>]) -> Bool {
 spec fn Route.ends_with_one_of(self, choices_by_load: [List<Loading>]) -> Bool {
   link = @last else return true
   link.load < choices_by_load.size and choices_by_load[link.load].has(@on_bar())
+}
+
+spec fn Route.makes_one_of(self, supply: [Pairs], loads: [Size]) -> Bool {
+  link = @last else return true
+  link.load < loads.size and makes(supply, @on_bar(), loads[link.load])
+}
+
+proof fn without_load(subset: Int, load: Int) {
+  require 0 <= subset < 1 << max_lifters and has_load(subset, load)
+
+  claim every other in 0..max_lifters {
+    has_load(subset - (1 << load), other) == (other != load and has_load(subset, other))
+  }
+}
+
+// ## From layers to stacks
+
+// How many plates of one kind a stack has.
+spec fn tally(supply: [Pairs], stack: [Weight], kind: Int) -> Int {
+  if 0 <= kind < supply.size { stack.count(plate => plate == supply[kind].weight) } else { 0 }
+}
+
+spec fn has_kinds(supply: [Pairs], stack: [Weight]) -> Bool {
+  every plate in stack { supply.any(pairs => pairs.weight == plate) }
+}
+
+spec fn is_part_of(supply: [Pairs], stack: [Weight], layer: Loading) -> Bool {
+  has_kinds(supply, stack)
+    and every kind in 0..max_plate_kinds { tally(supply, stack, kind) <= layer[kind] }
+}
+
+spec fn includes(supply: [Pairs], stack: [Weight], layer: Loading) -> Bool {
+  every kind in 0..max_plate_kinds { tally(supply, stack, kind) >= layer[kind] }
+}
+
+spec fn innermost(stack: [Weight], plates: Int) -> [Weight] {
+  stack[..min(max(plates, 0), stack.size)]
+}
+
+// Whether plates can be added to a stack so that it has just these layers, from the inside out.
+spec fn can_grow_into(supply: [Pairs], stack: [Weight], layers: [Loading]) -> Bool {
+  layers.size > 0 and is_part_of(supply, stack, layers[layers.size - 1]) and every layer in layers {
+    is_part_of(supply, innermost(stack, plate_count(layer)), layer)
+  }
+}
+
+// A stack's size and load can be added up by kind.
+proof fn add_up_by_kind(supply: [Pairs], stack: [Weight]) {
+  require is_supply(supply) and has_kinds(supply, stack)
+  decreases stack.size
+
+  claim stack.size == range_list(0, max_plate_kinds).sum(kind => tally(supply, stack, kind))
+  claim end_load(stack) == range_list(0, supply.size)
+    .sum(kind => tally(supply, stack, kind) * supply[kind].weight.units)
+
+  outer = stack.last() else return
+  rest = stack[..stack.size - 1]
+  add_up_by_kind(supply, rest)
+  at = supply.find_where(pairs => pairs.weight == outer) else return
+  prove every kind in 0..max_plate_kinds {
+    tally(supply, stack, kind) == tally(supply, rest, kind) + Int(kind == at)
+  }
+
+  sum_differs_at(
+    range_list(0, max_plate_kinds),
+    at,
+    kind => tally(supply, stack, kind),
+    kind => tally(supply, rest, kind),
+  )
+  sum_differs_at(
+    range_list(0, supply.size),
+    at,
+    kind => tally(supply, stack, kind) * supply[kind].weight.units,
+    kind => tally(supply, rest, kind) * supply[kind].weight.units,
+  )
+}
+
+proof fn compare_sizes(supply: [Pairs], stack: [Weight], layer: Loading) {
+  require is_supply(supply) and has_kinds(supply, stack)
+
+  claim if includes(supply, stack, layer) { stack.size >= plate_count(layer) }
+  claim if is_part_of(supply, stack, layer) {
+    stack.size <= plate_count(layer)
+      and (stack.size < plate_count(layer) or includes(supply, stack, layer))
+  }
+
+  add_up_by_kind(supply, stack)
+  prove plate_count(layer) == range_list(0, max_plate_kinds).sum(kind => Int(layer[kind]))
+}
+
+proof fn has_its_weight(supply: [Pairs], stack: [Weight], loading: Loading) {
+  require is_supply(supply) and can_use(supply, loading)
+  require is_part_of(supply, stack, loading) and includes(supply, stack, loading)
+
+  claim end_load(stack) == load_made(supply, loading) and can_supply(supply, stack)
+
+  add_up_by_kind(supply, stack)
+}
+
+proof fn inner_plates_are_part(supply: [Pairs], stack: [Weight], plates: Int, layer: Loading) {
+  claim if is_part_of(supply, stack, layer) { is_part_of(supply, innermost(stack, plates), layer) }
+  claim if includes(supply, innermost(stack, plates), layer) { includes(supply, stack, layer) }
+
+  prove every kind in 0..max_plate_kinds {
+    tally(supply, innermost(stack, plates), kind) <= tally(supply, stack, kind)
+  }
+}
+
+// A plate that's missing from the first unfinished layer can go on next.
+proof fn can_add(supply: [Pairs], stack: [Weight], layers: [Loading], at: Int, kind: Int) {
+  require is_supply(supply) and are_nested(layers) and can_grow_into(supply, stack, layers)
+  require 0 <= at < layers.size and every done in 0..at { includes(supply, stack, layers[done]) }
+  require 0 <= kind < supply.size and tally(supply, stack, kind) < layers[at][kind]
+
+  spec longer = stack + [supply[kind].weight]
+  claim can_grow_into(supply, longer, layers)
+  claim every other in 0..max_plate_kinds {
+    tally(supply, longer, other) == tally(supply, stack, other) + Int(other == kind)
+  }
+
+  compare_sizes(supply, innermost(stack, plate_count(layers[at])), layers[at])
+  inner_plates_are_part(supply, stack, plate_count(layers[at]), layers[at])
+  prove stack.size < plate_count(layers[at])
+  prove is_part_of(supply, stack, layers[at])
+  prove is_part_of(supply, longer, layers[at])
+  prove every later in at..layers.size { is_part_of(supply, longer, layers[later]) }
+  prove every other, layer in layers {
+    is_part_of(supply, innermost(longer, plate_count(layer)), layer)
+  } by {
+    compare_sizes(supply, stack, layer)
+    inner_plates_are_part(supply, longer, plate_count(layer), layer)
+    if other < at {
+      prove innermost(longer, plate_count(layer)) == innermost(stack, plate_count(layer))
+    }
+  }
+}
+
+// The plates that a turn keeps are in an order that suits the turn before.
+proof fn leaves_a_start(supply: [Pairs], stack: [Weight], route: Route, before: Route, kept: Int) {
+  require is_supply(supply) and route.continues(before, kept)
+  require can_grow_into(supply, stack, route.layers) and includes(supply, stack, route.on_bar())
+
+  claim 0 <= kept <= stack.size and can_grow_into(supply, stack[..kept], before.layers)
+
+  prove every staying in route.layers {
+    if plate_count(staying) == kept
+        and is_within(staying, before.on_bar())
+        and every layer in before.layers { route.layers.has(layer) or is_within(staying, layer) } {
+      0 <= kept <= stack.size and can_grow_into(supply, stack[..kept], before.layers)
+    }
+  } by {
+    prove includes(supply, stack, staying)
+    compare_sizes(supply, stack, staying)
+    prove is_part_of(supply, stack[..kept], staying)
+    prove every layer in before.layers {
+      is_part_of(supply, innermost(stack[..kept], plate_count(layer)), layer)
+    } by {
+      inner_plates_are_part(supply, stack[..kept], plate_count(layer), layer)
+      inner_plates_are_part(supply, innermost(stack, plate_count(layer)), kept, layer)
+      prove innermost(stack[..kept], plate_count(layer))
+        == innermost(innermost(stack, plate_count(layer)), kept)
+    }
+  }
 }
