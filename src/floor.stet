@@ -141,6 +141,17 @@ spec fn Floor.held_by_others(self, name: Name, weight: Weight) -> Int {
   })
 }
 
+// Whether the gym owns enough plates for both ends of this stack, beside all that the other
+// stations hold.
+spec fn Floor.can_load(self, name: Name, stack: Stack) -> Bool {
+  every plate in stack {
+    any plates in @stock {
+      plates.weight == plate
+        and 2 * (stack.count(it => it == plate) + @held_by_others(name, plate)) <= plates.count
+    }
+  }
+}
+
 // The pairs that no other station holds. An odd plate has no partner, so it's never used.
 fn Floor.free_for(self, at: Size) -> List<Pairs> {
   require at < @stations.size
@@ -205,6 +216,19 @@ pub fn Floor.plan(
   claim if (old self).station_named(name) is some(asking) and asking.is_new_round(number, now) {
     succeeds == lifters.all(lifter => lifter.target >= asking.bar)
       and (fails or result.bar == asking.bar)
+  }
+
+  // In a new round, no stack that could have been loaded comes nearer to a lifter's target without
+  // going over it. So a lifter gets the target itself whenever that can be made.
+  claim if succeeds and (old self).round_at(name)?.number != number {
+    every turn in result.turns {
+      every stack: Stack {
+        weight = stacks.loaded_weight(result.bar, stack)
+        if (old self).can_load(name, stack) and weight <= lifters[turn.lifter].target {
+          weight <= stacks.loaded_weight(result.bar, turn.stack)
+        }
+      }
+    }
   }
 
   at = @find(name)

@@ -38,11 +38,28 @@ type Route {
 // at `previous` among those without that load.
 data Link { load: Size, previous: Size, kept: Size }
 
+// Whether `free` can make this stack, and none that's heavier without going over the target.
+pub spec fn is_nearest(bar: Weight, free: [Pairs], target: Weight, stack: Stack) -> Bool {
+  can_supply(free, stack)
+    and bar.units + 2 * end_load(stack) <= target.units
+    and every other: Stack {
+      if can_supply(free, other) and bar.units + 2 * end_load(other) <= target.units {
+        end_load(other) <= end_load(stack)
+      }
+    }
+}
+
 // Gives each lifter the heaviest weight that `free` can make without going over their target.
 // `start` is on the bar, and its plates are among the free ones.
 pub fn plan(bar: Weight, start: Stack, free: [Pairs], targets: [Weight]) -> List<Turn> {
   require targets.size <= max_lifters, targets.all(target => target >= bar)
   proved require lists_each_once(free) and can_supply(free, start)
+
+  claim result.size == targets.size
+  claim every lifter in 0..targets.size { result.count(turn => turn.lifter == lifter) == 1 }
+  claim every turn in result {
+    turn.lifter < targets.size and is_nearest(bar, free, targets[turn.lifter], turn.stack)
+  }
 
   limits = targets.map(target => (target - bar).units / 2)
   loader = Loader(free, limits.max() else return [])
@@ -59,13 +76,56 @@ pub fn plan(bar: Weight, start: Stack, free: [Pairs], targets: [Weight]) -> List
   first = starting_route(loader.supply, start)
   routes = search(first, loads.map(load => choices(loader, first, load)))
 
+  planned = cheapest_stacks(loader.supply, routes, proof_only(loads))
+  prove every wanted in lifter_loads { planned.count(it => loads.get(it.0) == wanted) == 1 } by {
+    prove loads.has(wanted)
+    one_stack_for(planned, loads, wanted)
+  }
+
+  turns = share_out(planned, loads, lifter_loads)
+  prove every turn in turns { is_nearest(bar, free, targets[turn.lifter], turn.stack) } by {
+    prove every stack: Stack { can_supply(free, stack) == can_supply(loader.supply, stack) }
+    prove lifter_loads[turn.lifter] == loader.heaviest(limits[turn.lifter])
+    prove end_load(turn.stack) == lifter_loads[turn.lifter]
+  }
+
+  turns
+}
+
+// Gives a turn on each stack to the lifters who have its load.
+fn share_out(planned: [(Size, Stack)], loads: [Size], lifter_loads: [Size]) -> List<Turn> {
+  proved require every (load, _) in planned { load < loads.size }
+  proved require every wanted in lifter_loads {
+    planned.count(it => loads.get(it.0) == wanted) == 1
+  }
+
+  claim result.size == lifter_loads.size
+  claim every lifter in 0..lifter_loads.size { result.count(turn => turn.lifter == lifter) == 1 }
+  claim every turn in result {
+    any (load, stack) in planned {
+      stack == turn.stack and lifter_loads.get(turn.lifter) == loads[load]
+    }
+  }
+
   var turns = List<Turn>()
-  for (load, stack) in cheapest_stacks(loader.supply, routes, proof_only(loads)) {
+  for at, (load, stack) in planned {
+    invariant every lifter, wanted in lifter_loads {
+      turns.count(turn => turn.lifter == lifter)
+        == planned[..at].count(it => loads.get(it.0) == wanted)
+    }
+
     for lifter, lifter_load in lifter_loads {
+      invariant every other, wanted in lifter_loads {
+        turns.count(turn => turn.lifter == other)
+          == planned[..at].count(it => loads.get(it.0) == wanted)
+            + Int(other < lifter and wanted == loads[load])
+      }
+
       if lifter_load == loads[load] { turns.push(Turn { lifter, stack }) }
     }
   }
 
+  proof one_turn_each(turns, lifter_loads.size)
   turns
 }
 

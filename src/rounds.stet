@@ -44,6 +44,9 @@ pub fn Round.plan(
 
   claim result.number == number and result.bar == bar
   claim result.start == start and result.lifters == lifters
+  claim every turn in result.turns {
+    planner.is_nearest(bar, free, lifters[turn.lifter].target, turn.stack)
+  }
 
   turns = planner.plan(bar, start, free, lifters.map(lifter => lifter.target))
   if not is_fair(bar, lifters, turns) { panic("the planner's turns don't suit the lifters") }

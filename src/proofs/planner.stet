@@ -216,3 +216,27 @@ proof fn leaves_a_start(supply: [Pairs], stack: [Weight], route: Route, before: 
     }
   }
 }
+
+// ## From stacks to turns
+
+proof fn one_stack_for(planned: [(Size, Stack)], loads: [Size], wanted: Size) {
+  require loads.has(wanted)
+  require every at, load in loads {
+    planned.count(it => it.0 == at) == 1 and every earlier in 0..at { loads[earlier] < load }
+  }
+
+  claim planned.count(it => loads.get(it.0) == wanted) == 1
+
+  at = loads.find(wanted) else return
+  count_same(planned, it => loads.get(it.0) == wanted, it => it.0 == at)
+}
+
+proof fn one_turn_each(turns: [Turn], lifters: Int) {
+  require lifters >= 0
+  require every lifter in 0..lifters { turns.count(turn => turn.lifter == lifter) == 1 }
+  decreases lifters
+
+  claim turns.count(turn => turn.lifter < lifters) == lifters
+
+  if lifters > 0 { one_turn_each(turns, lifters - 1) }
+}
