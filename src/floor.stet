@@ -184,6 +184,11 @@ pub fn Floor.plan(
   lifters: Lifters,
   now: Moment,
 ) -> Round fails Refusal {
+  // Every request gets a plan or a refusal, so the checks on the planner never fail. The only
+  // recursion has a level for each kind of plate.
+  claim never panics except ["deep recursion"]
+  claim terminates
+
   claim if fails { self == old self }
   claim @only_changes(old self, name)
 
@@ -246,6 +251,8 @@ pub fn Floor.plan(
   free = @free_for(at)
   round = Round.plan(number, station.bar, station.last_stack(), lifters, free)
   planned = Station { ..station, activity: :lifting(round) }
+  proof fits_what_is_free(round, free)
+  prove planned.uses_only(@stock)
   if not planned.uses_only(@stock)
       or free.any(pairs => planned.pairs_held(pairs.weight) > pairs.count) {
     panic("the planner used a plate that isn't free")
@@ -253,6 +260,20 @@ pub fn Floor.plan(
 
   @stations[at] = planned
   round
+}
+
+proof fn fits_what_is_free(round: Round, free: [Pairs]) {
+  require loadings.lists_each_once(free) and loadings.can_supply(free, round.start)
+  require every turn in round.turns { loadings.can_supply(free, turn.stack) }
+
+  claim every turns in 0..=round.turns.size { loadings.can_supply(free, round.stack_after(turns)) }
+  claim every pairs in free { round.pairs_needed(pairs.weight) <= pairs.count }
+
+  prove every pairs in free {
+    every turns in 0..=round.turns.size {
+      stacks.count(round.stack_after(turns), pairs.weight) <= pairs.count
+    }
+  }
 }
 
 // Frees a station's plates, once its bar has been stripped after round `number`. That may be a

@@ -53,8 +53,10 @@ pub spec fn is_nearest(bar: Weight, free: [Pairs], target: Weight, stack: Stack)
 // `start` is on the bar, and its plates are among the free ones.
 pub fn plan(bar: Weight, start: Stack, free: [Pairs], targets: [Weight]) -> List<Turn> {
   require targets.size <= max_lifters, targets.all(target => target >= bar)
-  proved require lists_each_once(free) and can_supply(free, start)
+  proved require free.size <= max_plate_kinds and lists_each_once(free) and can_supply(free, start)
 
+  claim never panics except ["deep recursion"]
+  claim terminates
   claim result.size == targets.size
   claim every lifter in 0..targets.size { result.count(turn => turn.lifter == lifter) == 1 }
   claim every turn in result {
@@ -135,7 +137,7 @@ fn starting_route(supply: [Pairs], start: Stack) -> Route {
     and lists_each_once(supply)
     and can_supply(supply, start)
 
-  claim result.last is none
+  claim result.last is none and result.cost.is_small(0)
   claim every layer in result.layers { can_use(supply, layer) }
 
   var on_bar = no_plates, layers = List<Loading>()
@@ -193,7 +195,9 @@ fn choices(loader: Loader, first: Route, load: Size) -> List<Loading> {
 // Returns the routes for each subset of the loads, cheapest first. A subset's number has a bit for
 // each of its loads.
 fn search(first: Route, choices_by_load: [List<Loading>]) -> List<List<Route>> {
-  proved require first.last is none and choices_by_load.size <= max_lifters
+  proved require first.last is none
+    and first.cost.is_small(0)
+    and choices_by_load.size <= max_lifters
   proved require every load_choices in choices_by_load { load_choices.size > 0 }
 
   claim result.size == 1 << choices_by_load.size and are_linked(result)
@@ -205,9 +209,9 @@ fn search(first: Route, choices_by_load: [List<Loading>]) -> List<List<Route>> {
   width = max_routes / subsets
   var routes: List<List<Route>> = [[first]]
   for subset in 1..subsets {
-    invariant routes.size == subset and are_linked(routes)
-    invariant every found in routes {
-      every route in found { route.ends_with_one_of(choices_by_load) }
+    invariant routes.size == subset
+    invariant every done, found in routes {
+      found.size > 0 and every route in found { route.is_sound(routes, done, choices_by_load) }
     }
 
     var best = List<Route>()
@@ -215,23 +219,18 @@ fn search(first: Route, choices_by_load: [List<Loading>]) -> List<List<Route>> {
     // A tie goes to the route that's found first, so the heavier load comes last.
     for load, load_choices in reverse choices_by_load {
       invariant best.size > 0 or subset >> load == 0
-      invariant every found in best {
-        found.is_linked(routes, subset) and found.ends_with_one_of(choices_by_load)
-      }
+      invariant every found in best { found.is_sound(routes, subset, choices_by_load) }
 
       if (subset & (1 << load)) == 0 { continue }
       for previous, route in routes[subset - (1 << load)] {
         invariant best.size > 0 or previous == 0
-        invariant every found in best {
-          found.is_linked(routes, subset) and found.ends_with_one_of(choices_by_load)
-        }
+        invariant every found in best { found.is_sound(routes, subset, choices_by_load) }
 
         for at, loading in load_choices {
           invariant best.size > 0 or at == 0
-          invariant every found in best {
-            found.is_linked(routes, subset) and found.ends_with_one_of(choices_by_load)
-          }
+          invariant every found in best { found.is_sound(routes, subset, choices_by_load) }
 
+          prove route.is_sound(routes, subset - (1 << load), choices_by_load)
           kept = route.can_keep(loading)
           cost = route.cost_after(kept, loading)
           if best.size == width and cost >= best[width - 1].cost { continue }
@@ -268,6 +267,11 @@ fn Route.can_keep(self, next: Loading) -> Loading {
 }
 
 fn Route.cost_after(self, kept: Loading, next: Loading) -> Cost {
+  proved require @cost.is_small(1 << max_lifters)
+
+  claim never panics
+  claim 0 <= result.left_on <= 5000 and -10_000 <= result.moved - @cost.moved <= 10_000
+
   removed = @cost.left_on - size(kept)
   added = size(next) - size(kept)
   Cost {
@@ -380,7 +384,11 @@ fn arrange(supply: [Pairs], inner: [Weight], layers: [Loading]) -> Stack {
   stack
 }
 
-fn size(loading: Loading) -> Size { loading.sum(count => Int(count)) }
+fn size(loading: Loading) -> Size {
+  claim result == plate_count(loading) and result <= 255 * max_plate_kinds
+
+  loading.sum(count => Int(count))
+}
 
 fn common(a: Loading, b: Loading) -> Loading {
   claim every kind, count in result { count == min(a[kind], b[kind]) }

@@ -40,8 +40,10 @@ pub fn Round.plan(
   lifters: Lifters,
   free: [Pairs],
 ) -> Round {
-  proved require loadings.lists_each_once(free) and loadings.can_supply(free, start)
+  proved require free.size <= gym.max_plate_kinds and loadings.lists_each_once(free)
+  proved require loadings.can_supply(free, start) and lifters.all(lifter => lifter.target >= bar)
 
+  claim never panics except ["deep recursion"]
   claim result.number == number and result.bar == bar
   claim result.start == start and result.lifters == lifters
   claim every turn in result.turns {
@@ -49,6 +51,14 @@ pub fn Round.plan(
   }
 
   turns = planner.plan(bar, start, free, lifters.map(lifter => lifter.target))
+  prove every turn in turns {
+    turn.lifter < lifters.size
+      and stacks.loaded_weight(bar, turn.stack) <= lifters[turn.lifter].target
+  } by {
+    prove planner.is_nearest(bar, free, lifters[turn.lifter].target, turn.stack)
+  }
+
+  prove is_fair(bar, lifters, turns)
   if not is_fair(bar, lifters, turns) { panic("the planner's turns don't suit the lifters") }
   Round { number, bar, start, lifters, turns }
 }

@@ -54,6 +54,20 @@ spec fn Route.ends_with_one_of(self, choices_by_load: [List<Loading>]) -> Bool {
   link.load < choices_by_load.size and choices_by_load[link.load].has(@on_bar())
 }
 
+// These bounds are loose, and only show that a cost can't overflow.
+spec fn Cost.is_small(self, subset: Int) -> Bool {
+  0 <= @left_on <= 5000 and -10_000 * subset <= @moved <= 10_000 * subset
+}
+
+spec fn Route.is_sound(
+  self,
+  routes: [List<Route>],
+  subset: Int,
+  choices_by_load: [List<Loading>],
+) -> Bool {
+  @is_linked(routes, subset) and @ends_with_one_of(choices_by_load) and @cost.is_small(subset)
+}
+
 spec fn Route.makes_one_of(self, supply: [Pairs], loads: [Size]) -> Bool {
   link = @last else return true
   link.load < loads.size and makes(supply, @on_bar(), loads[link.load])
