@@ -279,6 +279,7 @@ proof fn fits_what_is_free(round: Round, free: [Pairs]) {
 // Frees a station's plates, once its bar has been stripped after round `number`. That may be a
 // round whose request is still on its way, and will then be refused.
 pub fn Floor.clear(edit self, name: Name, number: RoundNumber, now: Moment) fails Refusal {
+  claim never panics
   claim if fails { self == old self } else { @round_at(name) is none }
   claim @only_changes(old self, name)
 
@@ -320,6 +321,7 @@ spec fn Floor.is_fitted_with(self, equipment: Gym) -> Bool {
 
 // Takes up the gym's plates and stations, and keeps the rounds that are under way.
 pub fn Floor.refit(edit self, equipment: Gym) fails Misfit {
+  claim never panics
   claim if fails { self == old self } else { @is_fitted_with(equipment) }
 
   // A station that's on a round keeps it, and its bar.

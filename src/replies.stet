@@ -1,5 +1,7 @@
 // The text of each reply. One that's about a round names its station and number, so that a display
 // can tell it from a late reply to an earlier request.
+must not panic
+
 import ./floor { Floor, Refusal }
 import ./gym { Name }
 import ./requests { Malformed }

@@ -1,4 +1,6 @@
 // Reads a datagram as a request.
+must not panic
+
 import ./gym { Name }
 import ./rounds { Lifter, Lifters, RoundNumber }
 import ./weights { Amount, Weight }
