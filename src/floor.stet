@@ -35,6 +35,18 @@ pub proof fn bars_fit_the_stock(floor: Floor, progress: [Size], plates: Plates) 
   claim 2 * range_list(0, progress.size)
       .sum(at => { floor.stations[at].pairs_on_bar(progress[at], plates.weight) })
     <= plates.count
+
+  prove every at, station in floor.stations {
+    station.pairs_on_bar(progress[at], plates.weight) <= station.pairs_held(plates.weight)
+  }
+
+  sum_le(
+    range_list(0, progress.size),
+    at => floor.stations[at].pairs_on_bar(progress[at], plates.weight),
+    at => floor.stations[at].pairs_held(plates.weight),
+  )
+  prove range_list(0, progress.size).sum(at => floor.stations[at].pairs_held(plates.weight))
+    == pairs_held(floor.stations, plates.weight)
 }
 
 spec fn Station.pairs_on_bar(self, turns_loaded: Size, weight: Weight) -> Int {
