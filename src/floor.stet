@@ -36,10 +36,6 @@ pub proof fn bars_fit_the_stock(floor: Floor, progress: [Size], plates: Plates) 
       .sum(at => { floor.stations[at].pairs_on_bar(progress[at], plates.weight) })
     <= plates.count
 
-  prove every at, station in floor.stations {
-    station.pairs_on_bar(progress[at], plates.weight) <= station.pairs_held(plates.weight)
-  }
-
   sum_le(
     range_list(0, progress.size),
     at => floor.stations[at].pairs_on_bar(progress[at], plates.weight),
@@ -264,7 +260,6 @@ pub fn Floor.plan(
   round = Round.plan(number, station.bar, station.last_stack(), lifters, free)
   planned = Station { ..station, activity: :lifting(round) }
   proof fits_what_is_free(round, free)
-  prove planned.uses_only(@stock)
   if not planned.uses_only(@stock)
       or free.any(pairs => planned.pairs_held(pairs.weight) > pairs.count) {
     panic("the planner used a plate that isn't free")
@@ -280,12 +275,6 @@ proof fn fits_what_is_free(round: Round, free: [Pairs]) {
 
   claim every turns in 0..=round.turns.size { loadings.can_supply(free, round.stack_after(turns)) }
   claim every pairs in free { round.pairs_needed(pairs.weight) <= pairs.count }
-
-  prove every pairs in free {
-    every turns in 0..=round.turns.size {
-      stacks.count(round.stack_after(turns), pairs.weight) <= pairs.count
-    }
-  }
 }
 
 // Frees a station's plates, once its bar has been stripped after round `number`. That may be a

@@ -82,11 +82,7 @@ pub fn Loader.new(free: [Pairs], max_load: Size) -> Loader {
   supply = free.sorted_by(pairs => pairs.weight)
   var fewest: List<List<u8>> = [List.filled(max_load + 1, impossible)]
   fewest[0][0] = 0
-  for kind, pairs in supply {
-    invariant is_table(supply[..kind], fewest) and fewest[0].size == max_load + 1
-
-    fewest.push(with_kind(fewest[kind], pairs))
-  }
+  for kind, pairs in supply { fewest.push(with_kind(fewest[kind], pairs)) }
 
   Loader { supply, fewest }
 }
@@ -99,16 +95,10 @@ fn with_kind(lighter: [u8], pairs: Pairs) -> List<u8> {
 
   var row = copy lighter
   for count in 1..=min(pairs.count, max_plates) {
-    invariant row.size == lighter.size
     invariant every load, plates in row { plates == fewest_with(lighter, pairs, count - 1, load) }
 
     added = count * pairs.weight.units
     for load in added..row.size {
-      invariant row.size == lighter.size
-      invariant every other, plates in row {
-        plates == fewest_with(lighter, pairs, if other < load { count } else { count - 1 }, other)
-      }
-
       row[load] = min(row[load], lighter[load - added] + u8(count))
     }
   }
@@ -141,9 +131,6 @@ pub fn Loader.loadings(self, load: Size) -> List<Loading> {
   smallest = Int(@fewest[@supply.size][load])
   var found = List<Loading>()
   for size in smallest..=min(smallest + max_spare_plates, max_plates) {
-    invariant found.size <= max_loadings and (size == smallest or found.size > 0)
-    invariant every loading in found { makes(@supply, loading, load) }
-
     @collect(edit found, no_plates, @supply.size, load, size)
   }
 
@@ -180,12 +167,9 @@ fn Loader.collect(
   kind = kinds - 1
   Pairs { weight, count: free } = @supply[kind]
   spec best = best_count(@fewest[kind], @supply[kind], min(free, max_plates), load)
-  for count in reverse 0..min(min(free, size), load / weight.units) + 1 {
-    invariant old found.size <= found.size <= max_loadings
-    invariant if @fewest[kinds][load] == size and count <= best { found.size > 0 }
-    invariant every loading in found {
-      (old found).has(loading) or makes(@supply, loading, load_made(@supply, chosen) + load)
-    }
+  for count in reverse 0..=min(min(free, size), load / weight.units) {
+    // If `size` is the fewest plates that make the load, trying `best` of this kind finds a way.
+    invariant if @fewest[kinds][load] == size and count < best { found.size > 0 }
 
     var next = chosen
     next[kind] = u8(count)

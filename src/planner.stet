@@ -70,6 +70,8 @@ pub fn plan(bar: Weight, start: Stack, free: [Pairs], targets: [Weight]) -> List
   // Lifters with the same load go one after another, so the search needs each load only once.
   var loads = lifter_loads.sorted()
   loads.dedup()
+
+  // The table reaches every limit, and each load is one that it can make.
   prove every limit in limits { limit <= loader.max_load() }
   prove every load in lifter_loads { loader.can_make(load) }
   prove every load in loads { lifter_loads.has(load) }
@@ -111,11 +113,6 @@ fn share_out(planned: [(Size, Stack)], loads: [Size], lifter_loads: [Size]) -> L
 
   var turns = List<Turn>()
   for at, (load, stack) in planned {
-    invariant every lifter, wanted in lifter_loads {
-      turns.count(turn => turn.lifter == lifter)
-        == planned[..at].count(it => loads.get(it.0) == wanted)
-    }
-
     for lifter, lifter_load in lifter_loads {
       invariant every other, wanted in lifter_loads {
         turns.count(turn => turn.lifter == other)
@@ -148,13 +145,11 @@ fn starting_route(supply: [Pairs], start: Stack) -> Route {
       on_bar[kind] == start[..at].count(it => it == pairs.weight)
     }
 
-    invariant every layer in layers { can_use(supply, layer) }
     invariant are_nested(layers) and layers[layers.size - 1] == on_bar
 
     kind = supply.find_where(pairs => pairs.weight == plate)
       else panic("a station's own plates are free for it")
     prove start[..at + 1].count(it => it == plate) <= start.count(it => it == plate)
-    prove start.count(it => it == plate) <= supply[kind].count
     prove on_bar[kind] < supply[kind].count
     on_bar[kind] += 1
     layers.push(on_bar)
@@ -177,8 +172,6 @@ fn choices(loader: Loader, first: Route, load: Size) -> List<Loading> {
 
   var found = loader.loadings(load)
   for layer in first.layers {
-    invariant found.size > 0 and every loading in found { makes(loader.supply, loading, load) }
-
     var total = 0
     for kind, pairs in loader.supply {
       invariant total == load_made(loader.supply[..kind], layer)
@@ -224,10 +217,8 @@ fn search(first: Route, choices_by_load: [List<Loading>]) -> List<List<Route>> {
       if (subset & (1 << load)) == 0 { continue }
       for previous, route in routes[subset - (1 << load)] {
         invariant best.size > 0 or previous == 0
-        invariant every found in best { found.is_sound(routes, subset, choices_by_load) }
 
-        for at, loading in load_choices {
-          invariant best.size > 0 or at == 0
+        for loading in load_choices {
           invariant every found in best { found.is_sound(routes, subset, choices_by_load) }
 
           prove route.is_sound(routes, subset - (1 << load), choices_by_load)
@@ -256,9 +247,7 @@ fn Route.can_keep(self, next: Loading) -> Loading {
   claim is_within(result, next) and is_within(result, @on_bar())
   claim every layer in @layers { is_within(layer, result) or is_within(result, layer) }
 
-  for at, layer in @layers {
-    invariant every inner in 0..at { is_within(@layers[inner], next) }
-
+  for layer in @layers {
     kept = common(layer, next)
     if kept != layer { return kept }
   }
@@ -314,7 +303,7 @@ fn cheapest_stacks(
 
   var turns = List<(Size, Stack)>(), inner = List<Weight>(), subset = routes.size - 1, position = 0
   while routes[subset][position].last is some(link) {
-    invariant 0 <= subset < routes.size and 0 <= position < routes[subset].size
+    // The plates that the next turn keeps can be the inside of this turn's stack.
     invariant can_grow_into(supply, inner, routes[subset][position].layers)
     invariant every load in 0..loads.size {
       turns.count(turn => turn.0 == load) == if has_load(subset, load) { 0 } else { 1 }
@@ -327,7 +316,6 @@ fn cheapest_stacks(
     decreases subset
 
     spec route = routes[subset][position]
-    prove route.is_linked(routes, subset) and route.makes_one_of(supply, loads)
     stack = arrange(supply, inner, routes[subset][position].layers)
     proof has_its_weight(supply, stack, route.on_bar())
     proof leaves_a_start(
@@ -361,13 +349,10 @@ fn arrange(supply: [Pairs], inner: [Weight], layers: [Loading]) -> Stack {
     invariant every done in 0..at { includes(supply, stack, layers[done]) }
 
     for kind, pairs in reverse supply {
-      invariant can_grow_into(supply, stack, layers)
       invariant every done in 0..at { includes(supply, stack, layers[done]) }
       invariant every done in kind..max_plate_kinds { tally(supply, stack, done) >= layer[done] }
 
       while stack.count(plate => plate == pairs.weight) < layer[kind] {
-        invariant can_grow_into(supply, stack, layers)
-        invariant every done in 0..at { includes(supply, stack, layers[done]) }
         invariant every done in kind + 1..max_plate_kinds {
           tally(supply, stack, done) >= layer[done]
         }

@@ -51,6 +51,8 @@ proof fn without_weight(stack: [Weight], weight: Weight) {
   }
 }
 
+// The table knows the load of any stack that the lightest `kinds` can make. Taking the heaviest of
+// those kinds out of the stack leaves one that the row before knows.
 proof fn table_has_stack(loader: Loader, kinds: Int, stack: [Weight]) {
   require 0 <= kinds <= loader.supply.size
   decreases kinds
@@ -63,29 +65,19 @@ proof fn table_has_stack(loader: Loader, kinds: Int, stack: [Weight]) {
 
   if not can_supply(loader.supply[..kinds], stack) { return }
   if stack.size > max_plates or end_load(stack) > loader.max_load() { return }
-  if kinds == 0 {
-    prove stack.is_empty() by {
-      if stack.size > 0 { prove stack.has(stack[0]) }
-    }
-
-    return
-  }
+  if kinds == 0 { return }
 
   pairs = loader.supply[kinds - 1]
   lighter = loader.fewest[kinds - 1]
   most = min(pairs.count, max_plates)
   count = stack.count(plate => plate == pairs.weight)
-  prove end_load(stack) >= 0
-  prove loader.fewest[kinds][end_load(stack)] == fewest_with(lighter, pairs, most, end_load(stack))
   if count > pairs.count {
-    prove can_supply(loader.supply[..kinds - 1], stack)
     table_has_stack(loader, kinds - 1, stack)
     return
   }
 
   rest = stack.filter(plate => plate != pairs.weight)
   without_weight(stack, pairs.weight)
-  prove can_supply(loader.supply[..kinds - 1], rest)
   table_has_stack(loader, kinds - 1, rest)
   no_count_is_better(lighter, pairs, most, end_load(stack), count)
 }
@@ -107,7 +99,7 @@ spec fn best_count(lighter: [u8], pairs: Pairs, most: Int, load: Int) -> Int {
   best_count(lighter, pairs, most - 1, load)
 }
 
-pub proof fn one_kind_differs(supply: [Pairs], before: Loading, after: Loading, kind: Int) {
+proof fn one_kind_differs(supply: [Pairs], before: Loading, after: Loading, kind: Int) {
   require 0 <= kind < supply.size <= max_plate_kinds
   require every other in 0..max_plate_kinds { other == kind or before[other] == after[other] }
 

@@ -130,12 +130,6 @@ proof fn add_up_by_kind(supply: [Pairs], stack: [Weight]) {
   }
 
   sum_differs_at(
-    range_list(0, max_plate_kinds),
-    at,
-    kind => tally(supply, stack, kind),
-    kind => tally(supply, rest, kind),
-  )
-  sum_differs_at(
     range_list(0, supply.size),
     at,
     kind => tally(supply, stack, kind) * supply[kind].weight.units,
@@ -143,6 +137,7 @@ proof fn add_up_by_kind(supply: [Pairs], stack: [Weight]) {
   )
 }
 
+// A stack that's part of a layer, and has as many plates, has all of that layer.
 proof fn compare_sizes(supply: [Pairs], stack: [Weight], layer: Loading) {
   require is_supply(supply) and has_kinds(supply, stack)
 
@@ -153,7 +148,6 @@ proof fn compare_sizes(supply: [Pairs], stack: [Weight], layer: Loading) {
   }
 
   add_up_by_kind(supply, stack)
-  prove plate_count(layer) == range_list(0, max_plate_kinds).sum(kind => Int(layer[kind]))
 }
 
 proof fn has_its_weight(supply: [Pairs], stack: [Weight], loading: Loading) {
@@ -163,15 +157,6 @@ proof fn has_its_weight(supply: [Pairs], stack: [Weight], loading: Loading) {
   claim end_load(stack) == load_made(supply, loading) and can_supply(supply, stack)
 
   add_up_by_kind(supply, stack)
-}
-
-proof fn inner_plates_are_part(supply: [Pairs], stack: [Weight], plates: Int, layer: Loading) {
-  claim if is_part_of(supply, stack, layer) { is_part_of(supply, innermost(stack, plates), layer) }
-  claim if includes(supply, innermost(stack, plates), layer) { includes(supply, stack, layer) }
-
-  prove every kind in 0..max_plate_kinds {
-    tally(supply, innermost(stack, plates), kind) <= tally(supply, stack, kind)
-  }
 }
 
 // A plate that's missing from the first unfinished layer can go on next.
@@ -187,16 +172,11 @@ proof fn can_add(supply: [Pairs], stack: [Weight], layers: [Loading], at: Int, k
   }
 
   compare_sizes(supply, innermost(stack, plate_count(layers[at])), layers[at])
-  inner_plates_are_part(supply, stack, plate_count(layers[at]), layers[at])
-  prove stack.size < plate_count(layers[at])
-  prove is_part_of(supply, stack, layers[at])
-  prove is_part_of(supply, longer, layers[at])
   prove every later in at..layers.size { is_part_of(supply, longer, layers[later]) }
   prove every other, layer in layers {
     is_part_of(supply, innermost(longer, plate_count(layer)), layer)
   } by {
     compare_sizes(supply, stack, layer)
-    inner_plates_are_part(supply, longer, plate_count(layer), layer)
     if other < at {
       prove innermost(longer, plate_count(layer)) == innermost(stack, plate_count(layer))
     }
@@ -217,22 +197,14 @@ proof fn leaves_a_start(supply: [Pairs], stack: [Weight], route: Route, before: 
       0 <= kept <= stack.size and can_grow_into(supply, stack[..kept], before.layers)
     }
   } by {
-    prove includes(supply, stack, staying)
     compare_sizes(supply, stack, staying)
     prove is_part_of(supply, stack[..kept], staying)
-    prove every layer in before.layers {
-      is_part_of(supply, innermost(stack[..kept], plate_count(layer)), layer)
-    } by {
-      inner_plates_are_part(supply, stack[..kept], plate_count(layer), layer)
-      inner_plates_are_part(supply, innermost(stack, plate_count(layer)), kept, layer)
-      prove innermost(stack[..kept], plate_count(layer))
-        == innermost(innermost(stack, plate_count(layer)), kept)
-    }
   }
 }
 
 // ## From stacks to turns
 
+// No load is listed twice, so a stack for each position is one for each load.
 proof fn one_stack_for(planned: [(Size, Stack)], loads: [Size], wanted: Size) {
   require loads.has(wanted)
   require every at, load in loads {
@@ -240,9 +212,6 @@ proof fn one_stack_for(planned: [(Size, Stack)], loads: [Size], wanted: Size) {
   }
 
   claim planned.count(it => loads.get(it.0) == wanted) == 1
-
-  at = loads.find(wanted) else return
-  count_same(planned, it => loads.get(it.0) == wanted, it => it.0 == at)
 }
 
 proof fn one_turn_each(turns: [Turn], lifters: Int) {
