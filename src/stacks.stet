@@ -17,7 +17,12 @@ pub fn loaded_weight(bar: Weight, stack: Stack) -> Amount {
 // The weight of the plates at one end, in hundredths.
 pub spec fn end_load(stack: [Weight]) -> Int { stack.sum(plate => plate.units) }
 
-pub fn count(stack: Stack, weight: Weight) -> Size { stack.count(plate => plate == weight) }
+pub fn count(stack: Stack, weight: Weight) -> Size {
+  // The claims about what a station holds are written with this function, so it has its own.
+  claim result == stack.count_of(weight)
+
+  stack.count(plate => plate == weight)
+}
 
 // What to do at each end of the bar. Both lists are in the order that the plates are handled.
 pub data Change { remove: List<Weight>, add: List<Weight> }
