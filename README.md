@@ -66,18 +66,26 @@ A gym can have 16 weights of plate and 64 stations, a round 8 lifters, and a bar
 
 **Both ends of a bar match,** because one list of plates stands for both.
 
-**Proved:**
+**Proved,** for every gym and request within the limits above:
 - A turn's stated weight is exactly the bar plus two of each plate in its stack.
-- A turn takes plates off from the outside only, leaves on all that could stay, and ends with its stated stack. It starts from the turn before, or from the last turn of the station's previous round.
-- While a station is on a round, asking for it again gives the same plan, and an earlier `plan` or `clear` is refused. A refusal changes nothing, and no request changes another station's round.
-- A known station's new round is refused only for a target that's under its bar.
-
-**Checked on every plan,** with a proof that no plan can skip the check. One that failed would be logged, and neither saved nor sent.
-- Each lifter has exactly one turn, at their exact target or else at a lighter weight that's marked as a substitute.
 - Wherever each station has got to in its round, the gym owns enough plates for all the bars at once.
+- Each lifter has exactly one turn, at their exact target or else at a lighter weight that's marked as a substitute.
+- When a round is planned, no stack that fits on a bar, made of plates that the other stations don't hold, comes nearer to a lifter's target without going over. So a target that can be made always is.
+- A turn takes plates off from the outside only, leaves on all that could stay, and ends with its stated stack. It starts from the turn before, from the last turn of the station's previous round, or from an empty bar if the station was idle or cleared.
+- While a station is on a round, asking for it again gives the same plan, and an earlier `plan` or `clear` is refused. A refusal changes nothing, and no request changes another station's round.
+- For two minutes after a `clear`, a `plan` for that round or an earlier one is refused, and a repeat of the `clear` works and changes nothing.
+- A known station's new round is refused only for a target that's under its bar. Planning always ends with a plan or a refusal. The server still checks each plan's turns and plates as it runs, but those checks can't fail.
+- Taking up the gym's file at a start keeps each round that's under way, or else fails and changes nothing. With the same file as before, it always works and changes nothing.
+- No change that's saved ends a round, except by clearing its station at that round or a later one, or by going on to a later round from the same plates. That's also checked at each save.
+- Reading a request, clearing a station and writing a reply's text never panic.
+
+**Where the proofs stop:**
+- They begin with a request that has been read, and end with the weights and plates of each turn. They don't cover what the words of a request or a reply mean.
+- They take the server's clock as right, and take it that the store gives back what was saved.
+- They don't limit time or memory, and they take it that the stack has room for the planner's one recursion, which has a level for each kind of plate.
 
 **Only tested:**
-- That the planner always passes those checks, and that a substitute is the nearest weight that can be made.
-- That changes are few. The search is bounded, so it can miss the best plan. Against an exhaustive search of the stacks that NOTES.md allows, at least 95% of the test's rounds have the fewest moves, and none is more than three over.
-- Reading requests and the gym's file, the text of the replies, refusing late rounds after a `clear`, and keeping rounds through a change to the gym's file.
-- That plans survive crashes, power failures and a full disk.
+- The text of the replies. A referee that calls none of the server's code follows whole classes, in kilograms, in pounds, and with 16 kinds of plate on full bars. It checks every plan, and sets `stock` and `show` beside its own count after each one. [test/run.stet](test/run.stet) follows the built server's plans for the largest gym.
+- That changes are few. The search is bounded, so it can miss the best plan. Against an exhaustive search of the stacks that NOTES.md allows, at least 95% of the test's rounds have the fewest moves, and none is more than three over. That test uses small kilogram gyms.
+- Reading requests and the gym's file, and that a changed file is accepted if it leaves what's in use.
+- That a plan is saved before any reply shows it, and survives crashes, power failures and a full disk.
