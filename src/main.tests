@@ -130,14 +130,27 @@ test "a power failure doesn't let a late plan take plates for a station that was
   })
 }
 
+// `first` is what station a was told when it asked for everything.
+fn expect_one_holder(first: [Text]) {
+  rival = ask_for_everything("b")
+
+  // A second copy of the first reply may be waiting on a's own socket.
+  again = send("plan a 1 ann=125", "another socket")
+  if got_everything(first) { expect again == first }
+  expect (got_everything(again) and got_nothing(rival))
+    or (got_nothing(again) and got_everything(rival))
+}
+
 test "whatever fails, plates that a station was told to load go to nobody else" {
+  with_server(() => expect_one_holder(simulate(() => ask_for_everything("a"))))
+}
+
+test "only one station gets the plates if the disk fills and the reply to retry is repeated" {
   with_server(() => {
-    first = simulate(() => ask_for_everything("a"))
-    rival = ask_for_everything("b")
-    again = ask_for_everything("a")
-    if got_everything(first) { expect again == first }
-    expect (got_everything(again) and got_nothing(rival))
-      or (got_nothing(again) and got_everything(rival))
+    first =
+      simulate(replay: "disk_full(write, 1), repeated(datagram, 2)", () => ask_for_everything("a"))
+    expect first == ["retry a 1"]
+    expect_one_holder(first)
   })
 }
 
