@@ -99,6 +99,19 @@ fn got_everything(reply: [Text]) -> Bool { reply.any(line => line.ends_with("sta
 
 fn got_nothing(reply: [Text]) -> Bool { reply.any(line => line.ends_with("stack=-")) }
 
+test "a late copy of a resent clear doesn't give the next class's plates away" {
+  with_server(() => {
+    _ = send("clear a 5")  // The replies are lost for nearly two minutes.
+    wait(119s)
+    expect send("clear a 5") == ["cleared a 5"]
+    wait(2s)
+    next_class = ask_for_everything("a")
+    _ = send("clear a 5")  // This copy was sent before the one that was answered.
+    rival = ask_for_everything("b")
+    expect not (got_everything(next_class) and got_everything(rival))
+  })
+}
+
 test "when stations ask for the same plates at once, only one gets them" {
   with_server(() => {
     plans =
