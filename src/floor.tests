@@ -1,3 +1,4 @@
+import random
 import ./gym { Plates }
 import ./rounds { Lifter }
 import ./weights { Amount }
@@ -172,4 +173,79 @@ test "the rule for saving refuses a floor that has lost, changed or gone back on
   for changed in [floor_on_round(5, 40), floor_on_round(4, 60), floor_on_round(6, 60)] {
     expect not changed.respects_rounds_of(before)
   }
+}
+
+// ## A display on a bad network
+
+data Step { number: RoundNumber, is_clear: Bool }
+
+// Classes of one to three rounds, each ending with a clear. Most count from 1 again.
+fn draw_classes(edit rng: random.Rng) -> List<Step> {
+  var steps = List<Step>(), number: RoundNumber = 0
+  for _ in 0..6 {
+    if rng.below(4) > 0 { number = 0 }
+    for _ in 0..=rng.below(3) {
+      number += 1
+      steps.push(Step { number, is_clear: false })
+    }
+
+    steps.push(Step { number, is_clear: true })
+  }
+
+  steps
+}
+
+// Returns false if the step is refused.
+fn Floor.carry_out(edit self, step: Step, now: Moment) -> Bool {
+  if step.is_clear {
+    @clear("a", step.number, now) catch _ { return false }
+  } else {
+    _ = @lift("a", step.number, 60, now) catch _ { return false }
+  }
+
+  true
+}
+
+fn Floor.round_under_way(self) -> Round? {
+  if @stations[0].activity is :lifting(round) { round } else { none }
+}
+
+// A request or a reply that's on its way. `step` is a position in the display's steps.
+data InFlight { step: Size, is_reply: Bool, arrives: Int }
+
+// Most datagrams are lost, and the rest take up to a minute.
+fn send(edit network: List<InFlight>, edit rng: random.Rng, step: Size, is_reply: Bool, now: Int) {
+  if rng.below(4) == 0 {
+    network.push(InFlight { step, is_reply, arrives: now + rng.below(60) })
+  }
+}
+
+test "however datagrams are lost, repeated or delayed, a late one changes no round" (seed: u16) {
+  var rng = random.new(Int(seed)), floor = small_floor(), network = List<InFlight>()
+  steps = draw_classes(edit rng)
+
+  // The display sends a step every second until it hears that it worked, and then goes straight on.
+  var heard = 0, carried_out = 0
+  for second in 0..3 * 3600 {
+    if heard == steps.size and network.is_empty() { break }
+    if heard < steps.size { send(edit network, edit rng, heard, false, second) }
+    while network.find_where(datagram => datagram.arrives == second) is some(at) {
+      InFlight { step, is_reply, .. } = network.remove(at)
+      if is_reply {
+        heard = max(heard, step + 1)
+        continue
+      }
+
+      before = floor.round_under_way()
+      worked = floor.carry_out(steps[step], noon + 1s * second)
+      if step < carried_out { expect floor.round_under_way() == before }
+      if worked {
+        carried_out = max(carried_out, step + 1)
+        send(edit network, edit rng, step, true, second)
+      }
+    }
+  }
+
+  // No class was kept out for good.
+  expect heard == steps.size and floor.round_under_way() is none
 }
