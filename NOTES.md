@@ -4,7 +4,6 @@
 - **Do stations keep in step?** The spec doesn't say, so each goes at its own pace. "No round uses more plates than the gym owns" is taken to cover all that the stations hold at one moment, whatever their round numbers. So plates from a round that one station has finished may go to another station's round of the same number.
 - **What if a target is lighter than the empty bar?** There's no lighter substitute, and a heavier one isn't allowed. The request is refused, and the refusal names the lifter.
 - **When is a station finished?** Only when it says so. A silent station may still have plates on its bar, so they're never taken back by a timer.
-- **Should a repeated `clear` start the two minutes again?** It doesn't, so that a repeat changes nothing. But if a display is still resending `clear rack1 5` near the end of them, and that copy arrives after the next class has begun round 1, it ends that round and frees its plates. That would break rule 7. Ruling it out takes a longer wait, or a class number in each request.
 - **Must heavier plates go on the inside?** The spec only says that outer plates come off first, so a heavy plate may go outside a light one when that saves a change.
 - **Should a lifter get a rest between rounds?** The spec asks only for small changes, so whoever lifts last in one round is often first in the next.
 
@@ -24,5 +23,5 @@
 - Making each lifter's target comes before saving changes. Between plans with equally few changes, the one that holds fewer plates wins.
 - Lifters who get the same weight go one after another, in the order that they were sent.
 - To correct a round that already has a plan, strip the bar, `clear` the round, and ask for the next number.
-- The two minutes after a `clear` go by the server's clock. A datagram that arrives after that may be taken for one from the next class, so a repeat of the `clear` then starts another two minutes.
+- The two minutes after a `clear` go by the server's clock. A datagram that arrives after them is taken for one from the next class.
 - The gym's file is read at startup. The server exits with 2 if the file takes away plates, a bar or a station that a round is using. Start it with the old file, and clear those stations first.

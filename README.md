@@ -45,7 +45,7 @@ A request is one datagram of UTF-8 words, and its reply is one datagram of lines
 
 Each list of plates is for **each end** of the bar, and `-` is an empty one. `start` is what the last round left on, and `stack` is what's on for the turn, both from the inside out. `remove` and `add` are in the order that you handle the plates. `weight` includes the bar. A turn is `exact`, or else a `SUBSTITUTE` at the nearest lighter weight that the free plates can make.
 
-A station holds every plate that appears in its plan, until it asks for a higher round or is cleared. So ask for the next round only once the last turn is loaded. Round numbers have to go up, and may skip. Two minutes after a `clear`, they can start again from any number.
+A station holds every plate that appears in its plan, until it asks for a higher round or is cleared. So ask for the next round only once the last turn is loaded. Round numbers have to go up, and may skip. Two minutes after the last `clear` that was answered `cleared`, even a repeat, they can start again from any number.
 
 **If there's no reply, send the same request again.** That's always safe. Ignore a reply that names another round. The other replies are:
 
@@ -73,7 +73,7 @@ A gym can have 16 weights of plate and 64 stations, a round 8 lifters, and a bar
 - When a round is planned, no stack that fits on a bar, made of plates that the other stations don't hold, comes nearer to a lifter's target without going over. So a target that can be made always is.
 - A turn takes plates off from the outside only, leaves on all that could stay, and ends with its stated stack. It starts from the turn before, from the last turn of the station's previous round, or from an empty bar if the station was idle or cleared.
 - While a station is on a round, asking for it again gives the same plan, and an earlier `plan` or `clear` is refused. A refusal changes nothing, and no request changes another station's round.
-- For two minutes after a `clear`, a `plan` for that round or an earlier one is refused, and a repeat of the `clear` works and changes nothing.
+- For two minutes after a `clear`, a `plan` for that round or an earlier one is refused, and a repeat of the `clear` works and only starts the two minutes again.
 - A known station's new round is refused only for a target that's under its bar. Planning always ends with a plan or a refusal. The server still checks each plan's turns and plates as it runs, but those checks can't fail.
 - Taking up the gym's file at a start keeps each round that's under way, or else fails and changes nothing. With the same file as before, it always works and changes nothing.
 - No change that's saved ends a round, except by clearing its station at that round or a later one, or by going on to a later round from the same plates. That's also checked at each save.
@@ -86,6 +86,7 @@ A gym can have 16 weights of plate and 64 stations, a round 8 lifters, and a bar
 
 **Only tested:**
 - The text of the replies. A referee that calls none of the server's code follows whole classes, in kilograms, in pounds, and with 16 kinds of plate on full bars. It checks every plan, and sets `stock` and `show` beside its own count after each one. [test/run.stet](test/run.stet) follows the built server's plans for the largest gym.
+- That a late datagram changes no round when classes count from 1 again. A display in the test resends each request until it works, and each datagram is lost or takes under a minute.
 - That changes are few. The search is bounded, so it can miss the best plan. Against an exhaustive search of the stacks that NOTES.md allows, at least 95% of the test's rounds have the fewest moves, and none is more than three over. That test uses small kilogram gyms.
 - Reading requests and the gym's file, and that a changed file is accepted if it leaves what's in use.
 - That a plan is saved before any reply shows it, and survives crashes, power failures and a full disk.

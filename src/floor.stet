@@ -6,9 +6,10 @@ import ./rounds { Lifters, Round, RoundNumber }
 import ./stacks { Stack }
 import ./weights { Weight }
 
-// A datagram is assumed to arrive within this time, or never. So a cleared station remembers its
-// last round for this long, and then the next class can count from the start.
-const max_datagram_delay = 2m
+// A display resends a clear until a reply reaches it, and its last copy then has to reach us. Those
+// two trips are assumed to take less than this. So a station remembers its last round for this long
+// after each clear that it answers, and then the next class can count from the start.
+const max_round_trip = 2m
 
 pub type Activity = idle | lifting(Round) | cleared(round: RoundNumber, at: Moment)
 
@@ -104,7 +105,7 @@ fn Station.latest_round(self, now: Moment) -> RoundNumber? {
   match @activity {
     :idle => none
     :lifting(round) => round.number
-    :cleared(number, at) => if now - at < max_datagram_delay { number } else { none }
+    :cleared(number, at) => if now - at < max_round_trip { number } else { none }
   }
 }
 
@@ -287,24 +288,22 @@ pub fn Floor.clear(edit self, name: Name, number: RoundNumber, now: Moment) fail
   // A late clear never ends a later round, and one for the current round always works.
   claim if (old self).round_at(name) is some(current) { succeeds == (number >= current.number) }
 
-  // For two minutes, a repeat works and changes nothing, and a clear for an earlier round fails.
-  claim if (old self).just_cleared(name, now) is some(last) and number <= last {
-    succeeds == (number == last) and self == old self
+  // For two minutes, a repeat works, and a clear for an earlier round fails.
+  claim if (old self).just_cleared(name, now) is some(last) { succeeds == (number >= last) }
+
+  // A clear for a new round works too.
+  claim if (old self).station_named(name) is some(asking) and asking.is_new_round(number, now) {
+    succeeds
   }
 
-  // Any other clear that isn't late works, and starts the two minutes. The station keeps its bar.
-  claim if (old self).station_named(name) is some(asking)
-      and (asking.is_new_round(number, now) or (old self).round_at(name)?.number == number) {
-    succeeds and @station_named(name) == Station { ..asking, activity: :cleared(number, now) }
+  // Each clear that works starts the two minutes, even a repeat. The station keeps its bar.
+  claim if succeeds and (old self).station_named(name) is some(asking) {
+    @station_named(name) == Station { ..asking, activity: :cleared(number, now) }
   }
 
   at = @find(name)
   station = @stations[at]
-  if station.latest_round(now) is some(latest) {
-    if number < latest { fail :stale(latest) }
-    if number == latest and station.activity is :cleared(_, _) { return }
-  }
-
+  if station.latest_round(now) is some(latest) and number < latest { fail :stale(latest) }
   @stations[at] = Station { ..station, activity: :cleared(number, now) }
 }
 

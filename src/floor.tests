@@ -82,22 +82,21 @@ test "a cleared station refuses its old rounds for two minutes, and can then cou
   var floor = small_floor()
   expect floor.lift("a", 4, 60) == 60
   floor.clear("a", 5, noon)
-  floor.clear("a", 5, noon + 1m)
   expect floor.lift("a", 5, 60, noon + 119s) fails :stale(5)
   expect floor.lift("a", 1, 60, noon - 1h) fails :stale(5)
   expect floor.lift("a", 1, 60, noon + 2m) == 60
 }
 
-test "a repeated clear changes nothing, until it could be the next class's" {
+test "a repeated clear starts the two minutes again, but one for an earlier round doesn't" {
   var floor = small_floor()
   floor.clear("a", 5, noon)
+  repeated = noon + each(1m, 119s, 2m, -24h)  // The clock may have been set back.
+  floor.clear("a", 5, repeated)
   before = copy floor
-  floor.clear("a", 5, noon + 119s)
-  expect floor.clear("a", 4, noon + 119s) fails :stale(5)
+  expect floor.clear("a", 4, repeated + 119s) fails :stale(5)
+  expect floor.lift("a", 5, 60, repeated + 119s) fails :stale(5)
   expect floor == before
-
-  floor.clear("a", 5, noon + 2m)
-  expect floor.lift("a", 5, 60, noon + 3m) fails :stale(5)
+  expect floor.lift("a", 1, 60, repeated + 2m) == 60
 }
 
 test "a station that goes silent keeps its plates" {
