@@ -46,6 +46,13 @@ pub proof fn bars_fit_the_stock(floor: Floor, progress: [Size], plates: Plates) 
     == pairs_held(floor.stations, plates.weight)
 }
 
+// Nor does a bar ever have a weight of plate that the gym's file doesn't list.
+pub proof fn bars_have_no_other_plates(floor: Floor, at: Size, turns_loaded: Size, weight: Weight) {
+  require at < floor.stations.size and floor.stock.all(plates => plates.weight != weight)
+
+  claim floor.stations[at].pairs_on_bar(turns_loaded, weight) == 0
+}
+
 spec fn Station.pairs_on_bar(self, turns_loaded: Size, weight: Weight) -> Int {
   :lifting(round) = @activity else return 0
   round.stack_after(min(turns_loaded, round.turns.size)).count(plate => plate == weight)

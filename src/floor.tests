@@ -145,6 +145,17 @@ test "plates, bars and stations that are in use can't be taken away" {
   expect floor == before
 }
 
+test "nor can a plate that's only waiting to come off" {
+  var floor = small_floor()
+  expect floor.lift("a", 1, 60) == 60
+  expect floor.lift("a", 2, 40) == 40
+  only_tens = Gym { ..small_gym, plates: [Plates { weight: 10, count: 3 }] }
+  expect floor.refit(only_tens) fails :station_in_use("a")
+
+  expect floor.lift("a", 3, 40) == 40
+  expect floor.refit(only_tens) succeeds
+}
+
 // A floor on which station a has gone straight to this round, from an empty bar.
 fn floor_on_round(number: RoundNumber, target: Weight) -> Floor {
   var floor = small_floor()
