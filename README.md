@@ -78,6 +78,7 @@ A gym can have 16 weights of plate and 64 stations, a round 8 lifters, and a bar
 - Taking up the gym's file at a start keeps each round that's under way, or else fails and changes nothing. With the same file as before, it always works and changes nothing.
 - No change that's saved ends a round, except by clearing its station at that round or a later one, or by going on to a later round from the same plates. That's also checked at each save.
 - Reading a request, clearing a station and writing a reply's text never panic.
+- A request is carried out or answered only after its sender's address has been checked. Which addresses pass is only tested.
 
 **Where the proofs stop:**
 - They begin with a request that has been read, and end with the weights and plates of each turn. They don't cover what the words of a request or a reply mean.

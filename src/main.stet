@@ -42,6 +42,10 @@ fn next_datagram(socket: net.Socket) -> tasks.Next<Datagram> {
 fn is_local(address: addr.Addr) -> Bool { address.scope() is :loopback | :private | :link_local }
 
 fn handle_datagram(socket: net.Socket, datagram: Datagram) {
+  // A stranger's request is neither carried out nor answered.
+  claim before commands.respond(_) { is_local returned true }
+  claim before Udp.reply(_, _, _) { is_local returned true }
+
   sender = datagram.sender.endpoint() else return
   if not is_local(sender.address) { return }
   reply = commands.respond(datagram.bytes) else return
