@@ -47,20 +47,20 @@ Each list of plates is for **each end** of the bar, and `-` is an empty one. `st
 
 A station holds every plate that appears in its plan, until it asks for a higher round or is cleared. So ask for the next round only once the last turn is loaded. Round numbers have to go up, and may skip. Two minutes after the last `clear` that was answered `cleared`, even a repeat, they can start again from any number.
 
-**If there's no reply, send the same request again.** That's always safe. Ignore a reply that names another round. The other replies are:
+**If there's no reply, send the same request again.** Wait for its reply before you send the station's next `plan` or `clear`, or the server may be wrong about what's on the bar. A copy that's under a minute late does no harm, apart from two rare cases in [NOTES.md](NOTES.md) that come at the end of a class. Ignore a reply that names another round. The other replies are:
 
 | Reply | Meaning |
 |-|-|
 | `refused STATION ROUND unknown-station` | It isn't in the gym's file. For `show`, ROUND is `-` |
 | `refused STATION ROUND stale latest=N` | The station has reached round N, or has just been cleared after it |
-| `refused STATION ROUND changed` | That round already has a plan, for different lifters or targets |
+| `refused STATION ROUND changed` | That round already has a plan, for different lifters or targets, or for the same ones sent in another order |
 | `refused STATION ROUND under-bar lifter=NAME bar=WEIGHT` | The empty bar is heavier than that lifter's target |
 | `retry STATION ROUND` | The server couldn't be sure that it saved the change. Send it again |
 | `malformed MESSAGE` | The message says what was expected |
 
 A datagram gets no reply if it doesn't begin with a command, or is over 1,024 bytes. A reply always fits in 8 KB.
 
-A gym can have 16 weights of plate and 64 stations, a round 8 lifters, and a bar 24 plates at each end. A weight is at most 2000, with two decimal places, and a name is at most 32 bytes. The hardest rounds that we found within those limits take about 40 ms to plan.
+A gym can have 16 weights of plate and 64 stations, a round 8 lifters, and a bar 24 plates at each end. A weight is at most 2000, with two decimal places, and a name is at most 32 bytes. The hardest rounds that we found within those limits take under 100 ms to plan and save.
 
 ## How sure each rule is
 
@@ -75,7 +75,7 @@ A gym can have 16 weights of plate and 64 stations, a round 8 lifters, and a bar
 - While a station is on a round, asking for it again gives the same plan, and an earlier `plan` or `clear` is refused. A refusal changes nothing, and no request changes another station's round.
 - For two minutes after a `clear`, a `plan` for that round or an earlier one is refused, and a repeat of the `clear` works and only starts the two minutes again.
 - A known station's new round is refused only for a target that's under its bar. Planning always ends with a plan or a refusal. The server still checks each plan's turns and plates as it runs, but those checks can't fail.
-- Taking up the gym's file at a start keeps each round that's under way, or else fails and changes nothing. With the same file as before, it always works and changes nothing.
+- Taking up the gym's file at a start keeps each round that's under way, or else fails and changes nothing. The same file as before is always accepted, and changes nothing.
 - No change that's saved ends a round, except by clearing its station at that round or a later one, or by going on to a later round from the same plates. That's also checked at each save.
 - Reading a request, clearing a station and writing a reply's text never panic.
 - A request is carried out or answered only after its sender's address has been checked. Which addresses pass is only tested.

@@ -191,6 +191,20 @@ test "a plan that can't be saved isn't given out, but one that was saved still i
   })
 }
 
+test "after a power failure, the server won't start on a full disk, but loses nothing" {
+  with_server(() => {
+    plan = send("plan a 1 ann=60")
+    power_loss()
+    set_disk_fault(:full)
+    since = checkpoint()
+    start([])
+    expect since.exit_codes() == [1]
+    set_disk_fault(:ok)
+    start([])
+    expect send("show a") == plan
+  })
+}
+
 test "the server won't start with a gym that lacks plates that are in use" {
   with_server(() => {
     _ = ask_for_everything("a")
