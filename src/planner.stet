@@ -219,6 +219,7 @@ fn search(first: Route, choices_by_load: [List<Loading>]) -> List<List<Route>> {
         invariant best.size > 0 or previous == 0
 
         for loading in load_choices {
+          // Whichever routes are pushed out, each that's left can be followed back to the start.
           invariant every found in best { found.is_sound(routes, subset, choices_by_load) }
 
           prove route.is_sound(routes, subset - (1 << load), choices_by_load)
@@ -353,6 +354,7 @@ fn arrange(supply: [Pairs], inner: [Weight], layers: [Loading]) -> Stack {
       invariant every done in kind..max_plate_kinds { tally(supply, stack, done) >= layer[done] }
 
       while stack.count(plate => plate == pairs.weight) < layer[kind] {
+        // The layer's heavier kinds are already on.
         invariant every done in kind + 1..max_plate_kinds {
           tally(supply, stack, done) >= layer[done]
         }
