@@ -47,7 +47,7 @@ Each list of plates is for **each end** of the bar, and `-` is an empty one. `st
 
 A station holds every plate that appears in its plan, until it asks for a higher round or is cleared. So ask for the next round only once the last turn is loaded. Round numbers have to go up, and may skip. Two minutes after the last `clear` that was answered `cleared`, even a repeat, they can start again from any number.
 
-**If there's no reply, send the same request again.** Wait for its reply before you send the station's next `plan` or `clear`, or the server may be wrong about what's on the bar. A copy that's under a minute late does no harm, apart from two rare cases in [NOTES.md](NOTES.md) that come at the end of a class. Ignore a reply that names another round. The other replies are:
+**If there's no reply, send the same request again.** Wait for its reply before you send the station's next `plan` or `clear`, or the server may be wrong about what's on the bar. A copy that's under a minute late does no harm, apart from the two rare cases [between classes](#between-classes). Ignore a reply that names another round. The other replies are:
 
 | Reply | Meaning |
 |-|-|
@@ -61,6 +61,12 @@ A station holds every plate that appears in its plan, until it asks for a higher
 A datagram gets no reply if it doesn't begin with a command, or is over 1,024 bytes. A reply always fits in 8 KB.
 
 A gym can have 16 weights of plate and 64 stations, a round 8 lifters, and a bar 24 plates at each end. A weight is at most 2000, with two decimal places, and a name is at most 32 bytes. The hardest rounds that we found within those limits take under 100 ms to plan and save.
+
+### Between classes
+
+A request doesn't name its class, so only the two minutes after a `clear` tell one class's round 1 from another's. That leaves two ways for a late datagram to do harm:
+- A request that's refused as stale just before they end can have a copy that arrives just after, and is carried out. If the display has given that request up, a `plan` leaves the server believing in plates that were never loaded, and a `clear` can end the next class's round.
+- They go by the server's date, so setting it forward cuts them short. Setting it back makes them longer, until the `clear` is sent again.
 
 ## How sure each rule is
 
