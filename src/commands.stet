@@ -15,6 +15,10 @@ pub fn respond(datagram: [u8]) -> Text? {
     :plan(station, number, lifters) => change(station, number, (floor, now) => {
       replies.round(station, floor.plan(station, number, lifters, now))
     })
+    :load(station, number, edition, turn) => change(station, number, (floor, now) => {
+      floor.load(station, number, edition, turn, now)
+      replies.loaded(station, number, edition, turn)
+    })
     :clear(station, number) => change(station, number, (floor, now) => {
       floor.clear(station, number, now)
       replies.cleared(station, number)

@@ -2,7 +2,7 @@
 import server/store
 import ./gym { Gym, Name, Plates, Stock }
 import ./loadings { Pairs }
-import ./rounds { Lifters, Round, RoundNumber }
+import ./rounds { Edition, Lifters, Round, RoundNumber, TurnNumber }
 import ./stacks { Stack }
 import ./weights { Weight }
 
@@ -53,9 +53,11 @@ pub proof fn bars_have_no_other_plates(floor: Floor, at: Size, turns_loaded: Siz
   claim floor.stations[at].pairs_on_bar(turns_loaded, weight) == 0
 }
 
+// A station may be further on than it has said, but it never goes back.
 spec fn Station.pairs_on_bar(self, turns_loaded: Size, weight: Weight) -> Int {
   :lifting(round) = @activity else return 0
-  round.stack_after(min(turns_loaded, round.turns.size)).count(plate => plate == weight)
+  reached = min(max(turns_loaded, round.loaded), round.turns.size)
+  round.stack_after(reached).count(plate => plate == weight)
 }
 
 // Whether each round that was under way still is, unless its station has been cleared after it, or
@@ -71,7 +73,7 @@ fn Activity.may_follow(self, round: Round) -> Bool {
   match self {
     :idle => false
     :cleared(number, _) => number >= round.number
-    :lifting(next) => next == round
+    :lifting(next) => next.continues(round)
       or (next.number > round.number and next.start == round.stack_after(round.turns.size))
   }
 }
@@ -79,7 +81,10 @@ fn Activity.may_follow(self, round: Round) -> Bool {
 pub type Refusal =
   | unknown_station
   | stale(latest: RoundNumber)            // The station has gone past this round.
+  | no_plan                               // The station isn't on this round.
+  | edition(latest: Edition)              // The round is on another edition.
   | changed                               // The round was planned for other lifters or targets.
+  | turns                                 // The round has no such turn.
   | under_bar(lifter: Name, bar: Weight)  // Even the empty bar is over this lifter's target.
 
 // A floor has no plates or stations until it's refitted.
@@ -97,7 +102,7 @@ pub fn pairs_held(stations: Stations, weight: Weight) -> Size {
 
 fn Station.uses_only(self, stock: Stock) -> Bool {
   :lifting(round) = @activity else return true
-  every turns in 0..=round.turns.size {
+  every turns in round.loaded..=round.turns.size {
     round.stack_after(turns).all(plate => stock.any(plates => plates.weight == plate))
   }
 }
@@ -283,6 +288,49 @@ proof fn fits_what_is_free(round: Round, free: [Pairs]) {
 
   claim every turns in 0..=round.turns.size { loadings.can_supply(free, round.stack_after(turns)) }
   claim every pairs in free { round.pairs_needed(pairs.weight) <= pairs.count }
+}
+
+// The round that a `load` is about, which has to be the one that the station is on.
+fn Station.current_round(self, number: RoundNumber, now: Moment) -> Round fails Refusal {
+  if @activity is :lifting(round) and round.number == number { return round }
+  if @latest_round(now) is some(latest) and number <= latest { fail :stale(latest) }
+  fail :no_plan
+}
+
+// Takes it that a turn's stack is on the bar, which frees the plates that only earlier turns need.
+pub fn Floor.load(
+  edit self,
+  name: Name,
+  number: RoundNumber,
+  edition: Edition,
+  turn: TurnNumber,
+  now: Moment,
+) fails Refusal {
+  claim never panics
+  claim if fails { self == old self }
+  claim @only_changes(old self, name)
+
+  // It works for any turn of the edition that the station is on, and for nothing else.
+  claim succeeds
+    == ((old self).round_at(name) is some(current)
+      and number == current.number
+      and edition == current.edition
+      and turn <= current.turns.size)
+
+  // Only the furthest turn changes, so a repeat or an earlier turn changes nothing.
+  claim if succeeds and (old self).round_at(name) is some(current) {
+    @round_at(name) is some(next)
+      and next.is_same_plan(current)
+      and next.loaded == max(current.loaded, turn)
+      and (turn > current.loaded or self == old self)
+  }
+
+  at = @find(name)
+  station = @stations[at]
+  current = station.current_round(number, now)
+  if edition != current.edition { fail :edition(current.edition) }
+  if turn > current.turns.size { fail :turns }
+  @stations[at] = Station { ..station, activity: :lifting(current.with_loaded(turn)) }
 }
 
 // Frees a station's plates, once its bar has been stripped after round `number`. That may be a

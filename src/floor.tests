@@ -185,6 +185,88 @@ test "the rule for saving refuses a floor that has lost, changed or gone back on
   }
 }
 
+// ## Loading turns
+
+const three_lifters: Lifters = [
+  Lifter { name: "ann", target: 80 },
+  Lifter { name: "bo", target: 60 },
+  Lifter { name: "cy", target: 20 },
+]
+
+// Station a's round 2 starts with a 20 and a 10 on, for ann. The 10 comes off for bo, and the 20
+// for cy.
+fn floor_working_down() -> Floor {
+  var floor = floor_on_round(1, 80)
+  expect floor.plan("a", 2, three_lifters, noon).turns.map(turn => turn.stack)
+    == [[20, 10], [20], []]
+  floor
+}
+
+test "a load frees just the plates that no later turn needs, and may skip turns" {
+  var floor = floor_working_down()
+  turn = each(0..=3)
+  floor.load("a", 2, 0, u32(turn), noon)
+  left_for_b: List<Amount> = [20, 20, 40, 80]
+  expect floor.lift("b", 1, 80) == left_for_b[turn]
+}
+
+test "a load keeps the plates of a later turn, though they aren't on the bar yet" {
+  var floor = small_floor()
+  _ = floor.plan("a", 1, three_lifters, noon)
+  floor.load("a", 1, 0, each(1, 2), noon)
+  expect floor.lift("b", 1, 80) == 20
+}
+
+test "a repeated or late load or plan changes nothing" {
+  var floor = floor_working_down()
+  floor.load("a", 2, 0, 2, noon)
+  before = copy floor
+  floor.load("a", 2, 0, each(0, 1, 2), noon)
+  _ = floor.plan("a", 2, three_lifters, noon)
+  expect floor == before
+}
+
+test "the next round starts from the last turn, whichever was loaded" {
+  var floor = floor_working_down()
+  floor.load("a", 2, 0, each(1, 2, 3), noon)
+  next = floor.plan("a", 3, three_lifters, noon)
+  expect next.start.is_empty() and next.loaded == 0
+}
+
+test "a load is refused for the first reason that fits, and changes nothing" {
+  var floor = floor_working_down()
+  before = copy floor
+  expect floor.load("z", 1, 1, 4, noon) fails :unknown_station
+  expect floor.load("a", 1, 1, 4, noon) fails :stale(2)
+  expect floor.load(each("a", "b"), 3, 1, 4, noon) fails :no_plan
+  expect floor.load("a", 2, 1, 4, noon) fails :edition(0)
+  expect floor.load("a", 2, 0, each(4, 4294967295), noon) fails :turns
+  expect floor == before
+}
+
+test "after a clear, a load is stale for two minutes, and then has no plan" {
+  var floor = floor_cleared_after(5)
+  expect floor.load("a", each(4, 5), 0, 1, noon + 119s) fails :stale(5)
+  expect floor.load("a", 6, 0, 1, noon) fails :no_plan
+  expect floor.load("a", 5, 0, 1, noon + 2m) fails :no_plan
+}
+
+test "a gym's file can take away a plate that only earlier turns used" {
+  var floor = floor_working_down()
+  only_twenties = Gym { ..small_gym, plates: [Plates { weight: 20, count: 2 }] }
+  floor.load("a", 2, 0, 1, noon)
+  expect floor.refit(only_twenties) fails :station_in_use("a")
+  floor.load("a", 2, 0, 2, noon)
+  expect floor.refit(only_twenties) succeeds
+}
+
+test "the rule for saving refuses a floor that has gone back on a load" {
+  before = floor_working_down()
+  var next = copy before
+  next.load("a", 2, 0, 1, noon)
+  expect next.respects_rounds_of(before) and not before.respects_rounds_of(next)
+}
+
 // ## A display on a bad network
 
 data Step { number: RoundNumber, is_clear: Bool }

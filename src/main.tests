@@ -243,6 +243,67 @@ test "the server stops promptly when it's told to" {
   })
 }
 
+// ## Turn by turn
+
+const one_pair_each = `
+  {
+    "plates": [{"weight": 20, "count": 2}, {"weight": 10, "count": 2}, {"weight": 5, "count": 2}],
+    "stations": [{"name": "a", "bar": 20}, {"name": "b", "bar": 20}]
+  }
+  `
+
+const plan_of_a: List<Text> = [
+  "round a 2 bar=20 start=20,10",
+  "turn bo target=80 weight=80 exact remove=- add=- stack=20,10",
+  "turn ann target=60 weight=60 exact remove=10 add=- stack=20",
+]
+
+const plan_of_b: List<Text> = [
+  "round b 1 bar=20 start=-",
+  "turn cy target=30 weight=30 exact remove=- add=5 stack=5",
+  "turn di target=50 weight=30 SUBSTITUTE remove=- add=- stack=5",
+]
+
+// Station b has a substitute, for lack of the 10s that only station a's first turn needs.
+fn with_two_rounds(scenario: fn()) {
+  with_gym(one_pair_each, () => {
+    expect send("plan a 1 ann=60 bo=80")[2].ends_with(" stack=20,10")
+    expect send("plan a 2 ann=60 bo=80") == plan_of_a
+    expect send("plan b 1 cy=30 di=50") == plan_of_b
+    scenario()
+  })
+}
+
+fn has_free(weight: Int, free: Int) -> Bool {
+  send("stock").has("plate {weight} owned=2 free={free}")
+}
+
+test "a load frees plates for good, and changes nobody's plan" {
+  with_two_rounds(() => {
+    expect send("load a 2 0 0") == ["loaded a 2 0 0"] and send("show a") == plan_of_a
+    expect send("load a 2 0 1") == ["loaded a 2 0 1"] and has_free(10, 0)
+    expect send("load a 2 0 2") == ["loaded a 2 0 2"] and has_free(10, 2) and has_free(20, 0)
+    expect send("show b") == plan_of_b
+
+    power_loss()
+    start([])
+    expect send("load a 2 0 1") == ["loaded a 2 0 1"]
+    expect send("plan a 2 ann=60 bo=80") == plan_of_a
+    expect send("show a") == plan_of_a + ["loaded a 2 0 2"] and has_free(10, 2)
+  })
+}
+
+test "a load that can't be saved frees nothing, but a repeat of one that was is still answered" {
+  with_two_rounds(() => {
+    _ = send("load a 2 0 1")
+    set_disk_fault(:full)
+    expect send("load a 2 0 2") == ["retry a 2"] and has_free(10, 0)
+    expect send("load a 2 0 1") == ["loaded a 2 0 1"]
+    set_disk_fault(:ok)
+    expect send("load a 2 0 2") == ["loaded a 2 0 2"] and has_free(10, 2)
+  })
+}
+
 // ## A whole class
 
 // A gym with stations a, b and c, and the targets that its class asks for. Weights are in

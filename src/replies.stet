@@ -5,7 +5,7 @@ must not panic
 import ./floor { Floor, Refusal }
 import ./gym { Name }
 import ./requests { Malformed }
-import ./rounds { Instruction, Round, RoundNumber }
+import ./rounds { Edition, Instruction, Round, RoundNumber }
 import ./weights { Weight, format }
 
 pub fn round(station: Name, planned: Round) -> Text {
@@ -27,12 +27,18 @@ fn plate_list(plates: [Weight]) -> Text {
   if plates.is_empty() { "-" } else { plates.map(plate => format(plate)).join(",") }
 }
 
+pub fn loaded(station: Name, number: RoundNumber, edition: Edition, turn: Size) -> Text {
+  "loaded {station} {number} {edition} {turn}\n"
+}
+
 pub fn cleared(station: Name, number: RoundNumber) -> Text { "cleared {station} {number}\n" }
 
 pub fn show(gym_floor: Floor, station: Name) -> Text {
   at = gym_floor.find(station) catch _ { return "refused {station} - unknown-station\n" }
   match gym_floor.stations[at].activity {
-    :lifting(current) => round(station, current)
+    :lifting(current) if current.loaded == 0 => round(station, current)
+    :lifting(current) =>
+      round(station, current) + loaded(station, current.number, current.edition, current.loaded)
     :idle | :cleared(_, _) => "idle {station}\n"
   }
 }
@@ -55,7 +61,10 @@ pub fn refused(station: Name, number: RoundNumber, refusal: Refusal) -> Text {
   reason: Text = match refusal {
     :unknown_station => "unknown-station"
     :stale(latest) => "stale latest={latest}"
+    :no_plan => "no-plan"
+    :edition(latest) => "edition latest={latest}"
     :changed => "changed"
+    :turns => "turns"
     :under_bar(lifter, bar) => "under-bar lifter={lifter} bar={format(bar)}"
   }
 

@@ -2,13 +2,14 @@
 must not panic
 
 import ./gym { Name }
-import ./rounds { Lifter, Lifters, RoundNumber }
+import ./rounds { Edition, Lifter, Lifters, RoundNumber, TurnNumber }
 import ./weights { Amount, Weight }
 
 pub const max_size = 1024
 
 pub type Request =
   | plan(station: Name, round: RoundNumber, lifters: Lifters)
+  | load(station: Name, round: RoundNumber, edition: Edition, turn: TurnNumber)
   | clear(station: Name, round: RoundNumber)
   | show(station: Name)
   | stock
@@ -16,11 +17,14 @@ pub type Request =
 // Why a datagram that begins with a command couldn't be read.
 pub table Malformed | message: Str {
   plan_usage        | "expected: plan STATION ROUND NAME=WEIGHT ..."
+  load_usage        | "expected: load STATION ROUND EDITION TURN"
   clear_usage       | "expected: clear STATION ROUND"
   show_usage        | "expected: show STATION"
   stock_usage       | "expected: stock"
   name              | "a name is 1 to 32 bytes of letters, digits, - and _"
   round             | "a round is a whole number from 0 to 4294967295"
+  edition           | "an edition is a whole number from 0 to 4294967295"
+  turn              | "a turn is a whole number from 0 to 4294967295"
   weight            | "a weight is from 0.01 to 2000, with at most two decimal places"
   lifter_count      | "a round has 1 to 8 lifters"
   repeated_lifter   | "each lifter needs a different name"
@@ -33,9 +37,16 @@ pub fn parse(datagram: [u8]) -> Request? fails Malformed {
   words = text.words().list()
   match words {
     ["plan", station, round, ..] =>
-      :plan(parse_name(station), parse_round(round), parse_lifters(words[3..]))
+      :plan(parse_name(station), parse_number(round, :round), parse_lifters(words[3..]))
     ["plan", ..] => fail :plan_usage
-    ["clear", station, round] => :clear(parse_name(station), parse_round(round))
+    ["load", station, round, edition, turn] => :load(
+      parse_name(station),
+      parse_number(round, :round),
+      parse_number(edition, :edition),
+      parse_number(turn, :turn),
+    )
+    ["load", ..] => fail :load_usage
+    ["clear", station, round] => :clear(parse_name(station), parse_number(round, :round))
     ["clear", ..] => fail :clear_usage
     ["show", station] => :show(parse_name(station))
     ["show", ..] => fail :show_usage
@@ -47,8 +58,8 @@ pub fn parse(datagram: [u8]) -> Request? fails Malformed {
 
 fn parse_name(word: Str) -> Name fails Malformed { Name.of(word) else fail :name }
 
-fn parse_round(word: Str) -> RoundNumber fails Malformed {
-  u32.of(word.to_u64() else fail :round) else fail :round
+fn parse_number(word: Str, fault: Malformed) -> u32 fails Malformed {
+  u32.of(word.to_u64() else fail fault) else fail fault
 }
 
 fn parse_lifters(words: [Str]) -> Lifters fails Malformed {

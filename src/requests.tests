@@ -23,11 +23,20 @@ test "clear and show take just their own arguments" {
   expect parse(each("show", "show a 3")) fails :show_usage
 }
 
+test "a load names a station, a round, an edition and a turn" {
+  expect parse("load a 3 4294967295 0") == :load("a", 3, 4294967295, 0)
+  expect parse(each("load", "load b 1 1", "load b 1 1 1 ann=60")) fails :load_usage
+  number = each("-1", "1.5", "4294967296")
+  expect parse("load a {number} 0 1") fails :round
+  expect parse("load a 1 {number} 1") fails :edition
+  expect parse("load a 1 0 {number}") fails :turn
+}
+
 test "a weight is never rounded or guessed" {
   weight = each("", "0", "-60", "60.001", "2000.01", "60kg", "60,5", "9999999999999999999999")
   expect parse("plan a 1 ann={weight}") fails :weight
 }
 
 test "no datagram makes the parser panic" (tail: List<u8>) {
-  _ = parse(concat([each("", "plan ", "plan a 1 ann="), tail])) catch _ {}
+  _ = parse(concat([each("", "plan ", "plan a 1 ann=", "load a 1 "), tail])) catch _ {}
 }

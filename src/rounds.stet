@@ -9,6 +9,12 @@ import ./weights { Amount, Weight }
 
 pub type RoundNumber = u32
 
+// A round's first plan is edition 0.
+pub type Edition = u32
+
+// Turns count from 1 in lifting order, and 0 is the round's start.
+pub type TurnNumber = u32
+
 pub data Lifter { name: Name, target: Weight }
 
 pub type Lifters = List<Lifter> where 1 <= it.size <= planner.max_lifters
@@ -19,7 +25,11 @@ pub type Round {
   pub readonly start: Stack,  // what the round before left on the bar
   pub readonly lifters: Lifters,
   pub readonly turns: List<Turn>,
+  pub readonly edition: Edition = 0,
+  pub readonly loaded: Size = 0,  // the furthest turn that the station has said is on its bar
 }
+  claim @loaded <= @turns.size
+
   // Each lifter has exactly one turn.
   claim @turns.size == @lifters.size
   claim every lifter in 0..@lifters.size { @turns.count(turn => turn.lifter == lifter) == 1 }
@@ -46,6 +56,7 @@ pub fn Round.plan(
   claim never panics except ["deep recursion"]
   claim result.number == number and result.bar == bar
   claim result.start == start and result.lifters == lifters
+  claim result.edition == 0 and result.loaded == 0
   claim every turn in result.turns {
     planner.is_nearest(bar, free, lifters[turn.lifter].target, turn.stack)
   }
@@ -70,6 +81,23 @@ fn is_fair(bar: Weight, lifters: [Lifter], turns: [Turn]) -> Bool {
       turn.lifter < lifters.size
         and stacks.loaded_weight(bar, turn.stack) <= lifters[turn.lifter].target
     })
+}
+
+// The round once this turn has been on the bar. News of an earlier turn is late, and is ignored.
+pub fn Round.with_loaded(self, turn: Size) -> Round {
+  require turn <= @turns.size
+
+  Round { ..self, loaded: max(@loaded, turn) }
+}
+
+// Whether two rounds differ only in how far they've been loaded.
+pub fn Round.is_same_plan(self, other: Round) -> Bool {
+  Round { ..self, loaded: 0 } == Round { ..other, loaded: 0 }
+}
+
+// Whether this is the same round as `earlier`, with none of its progress undone.
+pub fn Round.continues(self, earlier: Round) -> Bool {
+  @is_same_plan(earlier) and @loaded >= earlier.loaded
 }
 
 // What's on the bar once this many turns have been loaded.
@@ -119,15 +147,15 @@ pub fn Round.instruction(self, turn: Size) -> Instruction {
   Instruction { lifter, weight, is_substitute: weight != lifter.target, change, stack }
 }
 
-// How many pairs of one weight the round needs. The turns can share plates, since only one of them
-// is on the bar at a time. Plates that only come off count too, since nobody reports when they do.
+// How many pairs of one weight the round still needs. The turns can share plates, since only one of
+// them is on the bar at a time. Plates that only come off count until a later turn is loaded.
 pub fn Round.pairs_needed(self, weight: Weight) -> Size {
   claim result <= stacks.max_plates
-  claim every turns in 0..=@turns.size { stacks.count(@stack_after(turns), weight) <= result }
-  claim any turns in 0..=@turns.size { stacks.count(@stack_after(turns), weight) == result }
+  claim every turns in @loaded..=@turns.size { stacks.count(@stack_after(turns), weight) <= result }
+  claim any turns in @loaded..=@turns.size { stacks.count(@stack_after(turns), weight) == result }
 
-  var most = stacks.count(@start, weight)
-  for turn in @turns { most = max(most, stacks.count(turn.stack, weight)) }
+  var most = stacks.count(@stack_after(@loaded), weight)
+  for turn in @turns[@loaded..] { most = max(most, stacks.count(turn.stack, weight)) }
 
   most
 }
