@@ -19,6 +19,9 @@ pub fn respond(datagram: [u8]) -> Text? {
       floor.load(station, number, edition, turn, now)
       replies.loaded(station, number, edition, turn)
     })
+    :amend(station, number, edition, turn, lifters) => change(station, number, (floor, now) => {
+      replies.round(station, floor.amend(station, number, edition, turn, lifters, now))
+    })
     :clear(station, number) => change(station, number, (floor, now) => {
       floor.clear(station, number, now)
       replies.cleared(station, number)

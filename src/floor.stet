@@ -2,7 +2,8 @@
 import server/store
 import ./gym { Gym, Name, Plates, Stock }
 import ./loadings { Pairs }
-import ./rounds { Edition, Lifters, Round, RoundNumber, TurnNumber }
+import ./planner
+import ./rounds { Edition, Lifter, Lifters, Round, RoundNumber, TurnNumber }
 import ./stacks { Stack }
 import ./weights { Weight }
 
@@ -84,7 +85,9 @@ pub type Refusal =
   | no_plan                               // The station isn't on this round.
   | edition(latest: Edition)              // The round is on another edition.
   | changed                               // The round was planned for other lifters or targets.
-  | turns                                 // The round has no such turn.
+  | behind(loaded: Size)                  // A turn that would be replaced has been loaded.
+  | turns                                 // There's no such turn, or there'd be too few or many.
+  | already_lifted(lifter: Name)          // This lifter has one of the turns that are kept.
   | under_bar(lifter: Name, bar: Weight)  // Even the empty bar is over this lifter's target.
 
 // A floor has no plates or stations until it's refitted.
@@ -187,8 +190,13 @@ fn Floor.free_for(self, at: Size) -> List<Pairs> {
         == plates.count / 2 - @held_by_others(@stations[at].name, plates.weight)
   }
 
-  // They include what's on this station's bar.
+  // They include what's on this station's bar, and what its turns to come need.
   claim loadings.can_supply(result, @stations[at].last_stack())
+  claim if @stations[at].activity is :lifting(round) {
+    every turns in round.loaded..=round.turns.size {
+      loadings.can_supply(result, round.stack_after(turns))
+    }
+  }
 
   @stock.map(plates => {
     held_by_others = pairs_held(@stations, plates.weight) - @stations[at].pairs_held(plates.weight)
@@ -218,10 +226,10 @@ pub fn Floor.plan(
     result.number == number and result.lifters == lifters and @round_at(name) == result
   }
 
-  // A repeat gets the same plan, an earlier round is refused, and a later one starts from the bar
-  // as the last turn left it.
+  // A repeat gets the same plan unless it's been amended, an earlier round is refused, and a later
+  // one starts from the bar as the last turn left it.
   claim if (old self).round_at(name) is some(current) {
-    if number == current.number and lifters == current.lifters {
+    if number == current.number and current.edition == 0 and lifters == current.lifters {
       succeeds and result == current and self == old self
     } else if number <= current.number {
       fails
@@ -260,18 +268,29 @@ pub fn Floor.plan(
   at = @find(name)
   station = @stations[at]
   if station.activity is :lifting(current) and current.number == number {
+    if current.edition > 0 { fail :edition(current.edition) }
     if lifters != current.lifters { fail :changed }
     return current
   }
 
   if station.latest_round(now) is some(latest) and number <= latest { fail :stale(latest) }
-  if lifters.first_where(lifter => lifter.target < station.bar) is some(lifter) {
-    fail :under_bar(lifter.name, station.bar)
-  }
+  refuse_under_bar(lifters, station.bar)
 
   free = @free_for(at)
   round = Round.plan(number, station.bar, station.last_stack(), lifters, free)
-  planned = Station { ..station, activity: :lifting(round) }
+  @hold(at, round, free)
+  round
+}
+
+fn refuse_under_bar(lifters: [Lifter], bar: Weight) fails Refusal {
+  if lifters.first_where(lifter => lifter.target < bar) is some(lifter) {
+    fail :under_bar(lifter.name, bar)
+  }
+}
+
+// Puts a station on a round that was planned from the plates that are free for it.
+inline fn Floor.hold(edit self, at: Size, round: Round, free: [Pairs]) {
+  planned = Station { ..@stations[at], activity: :lifting(round) }
   proof fits_what_is_free(round, free)
   if not planned.uses_only(@stock)
       or free.any(pairs => planned.pairs_held(pairs.weight) > pairs.count) {
@@ -279,18 +298,21 @@ pub fn Floor.plan(
   }
 
   @stations[at] = planned
-  round
 }
 
 proof fn fits_what_is_free(round: Round, free: [Pairs]) {
-  require loadings.lists_each_once(free) and loadings.can_supply(free, round.start)
-  require every turn in round.turns { loadings.can_supply(free, turn.stack) }
+  require loadings.lists_each_once(free)
+    and loadings.can_supply(free, round.stack_after(round.loaded))
+  require every turn in round.turns[round.loaded..] { loadings.can_supply(free, turn.stack) }
 
-  claim every turns in 0..=round.turns.size { loadings.can_supply(free, round.stack_after(turns)) }
+  claim every turns in round.loaded..=round.turns.size {
+    loadings.can_supply(free, round.stack_after(turns))
+  }
+
   claim every pairs in free { round.pairs_needed(pairs.weight) <= pairs.count }
 }
 
-// The round that a `load` is about, which has to be the one that the station is on.
+// The round that a `load` or an `amend` is about, which has to be the one that the station is on.
 fn Station.current_round(self, number: RoundNumber, now: Moment) -> Round fails Refusal {
   if @activity is :lifting(round) and round.number == number { return round }
   if @latest_round(now) is some(latest) and number <= latest { fail :stale(latest) }
@@ -331,6 +353,105 @@ pub fn Floor.load(
   if edition != current.edition { fail :edition(current.edition) }
   if turn > current.turns.size { fail :turns }
   @stations[at] = Station { ..station, activity: :lifting(current.with_loaded(turn)) }
+}
+
+// Takes it that a turn's stack is on the bar, and replaces the later turns with ones for `lifters`.
+// A repeat gets the same plan again, even if more plates have become free.
+pub fn Floor.amend(
+  edit self,
+  name: Name,
+  number: RoundNumber,
+  edition: Edition,
+  turn: TurnNumber,
+  lifters: [Lifter],
+  now: Moment,
+) -> Round fails Refusal {
+  claim never panics except ["deep recursion"]
+  claim terminates
+
+  claim if fails { self == old self }
+  claim @only_changes(old self, name)
+
+  // The round that's returned is the one that was asked for, and the station holds its plates.
+  claim if succeeds {
+    result.number == number
+      and result.edition == edition
+      and result.kept == turn
+      and result.lifters[turn..] == lifters
+      and @round_at(name) == result
+  }
+
+  // A repeat gets the same plan, and anything else needs a higher edition of the current round.
+  // That's never refused for lack of plates.
+  claim match (old self).round_at(name) {
+    some(current) if number == current.number and edition == current.edition => self == old self
+      and succeeds == (edition > 0 and turn == current.kept and lifters == current.lifters[turn..])
+    some(current) if number == current.number and edition > current.edition =>
+      succeeds == can_amend(current, turn, lifters)
+    else => fails
+  }
+
+  // The turns up to this one stay as they were, and they include all that have been loaded.
+  claim if succeeds and (old self).round_at(name) is some(current) and edition > current.edition {
+    result.begins_as(current, turn) and result.loaded == turn and turn >= current.loaded
+  }
+
+  // In each new turn, no stack that could have been loaded comes nearer to the lifter's target.
+  claim if succeeds and (old self).round_at(name)?.edition != edition {
+    every planned in result.turns[turn..] {
+      every stack: Stack {
+        weight = stacks.loaded_weight(result.bar, stack)
+        if (old self).can_load(name, stack) and weight <= result.lifters[planned.lifter].target {
+          weight <= stacks.loaded_weight(result.bar, planned.stack)
+        }
+      }
+    }
+  }
+
+  // A lifter who's listed with the same target never gets less than before.
+  claim if succeeds and (old self).round_at(name) is some(current) and edition > current.edition {
+    every planned in result.turns[turn..] {
+      every earlier in current.turns {
+        if result.lifters[planned.lifter] == current.lifters[earlier.lifter] {
+          stacks.loaded_weight(result.bar, planned.stack)
+            >= stacks.loaded_weight(current.bar, earlier.stack)
+        }
+      }
+    }
+  }
+
+  at = @find(name)
+  current = @stations[at].current_round(number, now)
+  if edition < current.edition { fail :edition(current.edition) }
+  if edition == current.edition {
+    if not current.came_from_amend(turn, lifters) { fail :changed }
+    return current
+  }
+
+  if turn < current.loaded { fail :behind(current.loaded) }
+  if turn > current.turns.size or not (1 <= Int(turn) + lifters.size <= planner.max_lifters) {
+    fail :turns
+  }
+
+  if lifters.first_where(lifter => current.has_lifted(lifter.name, turn)) is some(lifter) {
+    fail :already_lifted(lifter.name)
+  }
+
+  refuse_under_bar(lifters, current.bar)
+
+  free = @free_for(at)
+  round = current.amended(edition, turn, lifters, free)
+  @hold(at, round, free)
+  round
+}
+
+spec fn can_amend(round: Round, turn: Int, lifters: [Lifter]) -> Bool {
+  round.loaded <= turn <= round.turns.size
+    and 1 <= turn + lifters.size <= 8
+    and every lifter in lifters {
+      lifter.target >= round.bar
+        and every kept in round.turns[..turn] { round.lifters[kept.lifter].name != lifter.name }
+    }
 }
 
 // Frees a station's plates, once its bar has been stripped after round `number`. That may be a

@@ -1,6 +1,5 @@
 import random
 import ./gym { Plates }
-import ./rounds { Lifter }
 import ./weights { Amount }
 
 // There's one pair of 20s, and one pair of 10s with an odd one over.
@@ -265,6 +264,88 @@ test "the rule for saving refuses a floor that has gone back on a load" {
   var next = copy before
   next.load("a", 2, 0, 1, noon)
   expect next.respects_rounds_of(before) and not before.respects_rounds_of(next)
+}
+
+// ## Amending turns
+
+const di = Lifter { name: "di", target: 40 }
+
+fn newcomers(count: Size) -> List<Lifter> {
+  List.filled_by(count, at => Lifter { name: "new{at}", target: 20 })
+}
+
+test "an amend keeps the turns up to its own, and plans the rest from that stack" {
+  var floor = floor_working_down()
+  before = floor.plan("a", 2, three_lifters, noon)
+  amended = floor.amend("a", 2, 7, 2, [di], noon)
+  for turn in 0..2 { expect amended.instruction(turn) == before.instruction(turn) }
+  expect amended.turns.size == 3 and amended.instruction(2).lifter == di
+  expect amended.instruction(2).change == stacks.Change { remove: [20], add: [10] }
+  expect floor.plan("a", 3, three_lifters, noon).start == [10]
+}
+
+test "an amend can't use a plate that its station freed and another has taken" {
+  var floor = floor_working_down()
+  floor.load("a", 2, 0, 2, noon)
+  expect floor.lift("b", 1, 40) == 40
+  expect floor.amend("a", 2, 1, 2, [di], noon).instruction(2).weight == 20
+}
+
+test "a repeated amend changes nothing, even after a load or once more plates are free" {
+  var floor = floor_working_down()
+  expect floor.lift("b", 1, 40) == 20
+  first = floor.amend("b", 1, 1, 0, [di, three_lifters[2]], noon)
+  floor.load("b", 1, 1, 2, noon)
+  floor.clear("a", 2, noon)
+  before = copy floor
+  expect floor.amend("b", 1, 1, 0, [di, three_lifters[2]], noon).is_same_plan(first)
+  expect floor.amend("b", 1, 1, 0, [three_lifters[2], di], noon) fails :changed
+  expect floor.amend("b", 1, 1, 1, [three_lifters[2]], noon) fails :changed
+  expect floor == before
+}
+
+test "no amend made edition 0, so none repeats it" {
+  var floor = floor_working_down()
+  expect floor.amend("a", 2, 0, 0, three_lifters, noon) fails :changed
+}
+
+test "an amend is refused for the first reason that fits, and changes nothing" {
+  var floor = floor_working_down()
+  _ = floor.amend("a", 2, 5, 2, [di], noon)
+  before = copy floor
+  bad: List<Lifter> = [Lifter { name: "ed", target: 15 }, three_lifters[1], three_lifters[0]]
+  too_many = bad + newcomers(6)
+  expect floor.amend("z", 1, 4, 1, too_many, noon) fails :unknown_station
+  expect floor.amend("a", 1, 4, 1, too_many, noon) fails :stale(2)
+  expect floor.amend("a", 3, 4, 1, too_many, noon) fails :no_plan
+  expect floor.amend("a", 2, 4, 1, too_many, noon) fails :edition(5)
+  expect floor.amend("a", 2, 5, 1, too_many, noon) fails :changed
+  expect floor.amend("a", 2, 6, 1, too_many, noon) fails :behind(2)
+  expect floor.amend("a", 2, 6, 2, too_many, noon) fails :turns
+  expect floor.amend("a", 2, 6, each(4, 4294967295), bad, noon) fails :turns
+  expect floor.amend("a", 2, 6, 2, bad, noon) fails :already_lifted("bo")
+  expect floor.amend("a", 2, 6, 2, bad[..1], noon) fails :under_bar("ed", 20)
+  expect floor == before
+}
+
+test "an amended round has 1 to 8 turns" {
+  var floor = floor_working_down()
+  expect floor.amend("a", 2, 1, 0, [], noon) fails :turns
+  expect floor.amend("a", 2, 1, 3, newcomers(6), noon) fails :turns
+  expect floor.amend("a", 2, 1, 3, newcomers(5), noon).turns.size == 8
+  expect floor.amend("a", 2, 2, 8, [], noon).turns.size == 8
+}
+
+test "the rule for saving refuses an old edition, and a change to a turn that was loaded" {
+  var before = floor_working_down(), rewritten = floor_working_down()
+  before.load("a", 2, 0, 1, noon)
+  var next = copy before
+  _ = next.amend("a", 2, 1, 1, [di], noon)
+  expect next.respects_rounds_of(before) and not before.respects_rounds_of(next)
+
+  _ = rewritten.amend("a", 2, 1, 0, [di], noon)
+  rewritten.load("a", 2, 1, 1, noon)
+  expect not rewritten.respects_rounds_of(before)
 }
 
 // ## A display on a bad network

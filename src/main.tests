@@ -304,6 +304,63 @@ test "a load that can't be saved frees nothing, but a repeat of one that was is 
   })
 }
 
+const amended_b: List<Text> = [
+  "round b 1 bar=20 start=- edition=1",
+  "turn cy target=30 weight=30 exact remove=- add=5 stack=5",
+  "turn di target=50 weight=50 exact remove=- add=10 stack=5,10",
+]
+
+test "two stations follow and amend their rounds, through late requests and a restart" {
+  with_two_rounds(() => {
+    for turn in 1..=2 { expect send("load a 2 0 {turn}") == ["loaded a 2 0 {turn}"] }
+    for _ in 0..2 {
+      expect send("amend b 1 1 1 di=50") == amended_b and has_free(10, 0)
+    }
+
+    expect send("load a 2 0 1") == ["loaded a 2 0 1"]
+    expect send("plan a 2 ann=60 bo=80") == plan_of_a and has_free(10, 0)
+    expect send("show a") == plan_of_a + ["loaded a 2 0 2"]
+
+    stock = send("stock")
+    for (request, reply) in [
+      ("load a 1 0 1", "refused a 1 stale latest=2"),
+      ("load b 2 0 1", "refused b 2 no-plan"),
+      ("load b 1 0 2", "refused b 1 edition latest=1"),
+      ("plan b 1 cy=30 di=50", "refused b 1 edition latest=1"),
+      ("amend b 1 1 1 di=40", "refused b 1 changed"),
+      ("amend b 1 2 0 di=40", "refused b 1 behind loaded=1"),
+      ("load b 1 1 3", "refused b 1 turns"),
+      ("amend b 1 2 2 ed=15 di=40", "refused b 1 already-lifted lifter=di"),
+      ("amend b 1 2 2 ed=15", "refused b 1 under-bar lifter=ed bar=20"),
+      ("load b 1 1", "malformed expected: load STATION ROUND EDITION TURN"),
+    ] {
+      expect send(request) == [Text(reply)] and send("stock") == stock
+    }
+
+    power_loss()
+    start([])
+    expect send("show b") == amended_b + ["loaded b 1 1 1"]
+    expect send("show a") == plan_of_a + ["loaded a 2 0 2"]
+    expect send("amend b 1 1 1 di=50") == amended_b
+
+    expect send("amend b 1 5 1") == ["round b 1 bar=20 start=- edition=5", amended_b[1]]
+    expect has_free(10, 2)
+    expect send("amend a 2 1 2 ed=80") == [
+      "round a 2 bar=20 start=20,10 edition=1",
+      "turn bo target=80 weight=80 exact remove=- add=- stack=20,10",
+      "turn ann target=60 weight=60 exact remove=10 add=- stack=20",
+      "turn ed target=80 weight=80 exact remove=- add=10 stack=20,10",
+    ]
+
+    expect send("plan b 2 cy=20")
+      == ["round b 2 bar=20 start=5", "turn cy target=20 weight=20 exact remove=5 add=- stack=-"]
+    expect send("amend b 2 1 0") == ["refused b 2 turns"]
+    expect send("load b 2 0 1") == ["loaded b 2 0 1"] and has_free(5, 2)
+    expect send("clear b 2") == ["cleared b 2"]
+    expect send("load b 2 0 1") == ["refused b 2 stale latest=2"]
+  })
+}
+
 // ## A whole class
 
 // A gym with stations a, b and c, and the targets that its class asks for. Weights are in

@@ -10,7 +10,9 @@ import ./weights { Weight, format }
 
 pub fn round(station: Name, planned: Round) -> Text {
   var reply =
-    "round {station} {planned.number} bar={format(planned.bar)} start={plate_list(planned.start)}\n"
+    "round {station} {planned.number} bar={format(planned.bar)} start={plate_list(planned.start)}"
+  if planned.edition > 0 { reply.add(" edition={planned.edition}") }
+  reply.add("\n")
   for turn in 0..planned.turns.size { reply.add(turn_line(planned.instruction(turn))) }
 
   reply
@@ -64,7 +66,9 @@ pub fn refused(station: Name, number: RoundNumber, refusal: Refusal) -> Text {
     :no_plan => "no-plan"
     :edition(latest) => "edition latest={latest}"
     :changed => "changed"
+    :behind(furthest) => "behind loaded={furthest}"
     :turns => "turns"
+    :already_lifted(lifter) => "already-lifted lifter={lifter}"
     :under_bar(lifter, bar) => "under-bar lifter={lifter} bar={format(bar)}"
   }
 

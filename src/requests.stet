@@ -10,6 +10,13 @@ pub const max_size = 1024
 pub type Request =
   | plan(station: Name, round: RoundNumber, lifters: Lifters)
   | load(station: Name, round: RoundNumber, edition: Edition, turn: TurnNumber)
+  | amend(
+    station: Name,
+    round: RoundNumber,
+    edition: Edition,
+    turn: TurnNumber,
+    lifters: List<Lifter>,
+  )
   | clear(station: Name, round: RoundNumber)
   | show(station: Name)
   | stock
@@ -18,6 +25,7 @@ pub type Request =
 pub table Malformed | message: Str {
   plan_usage        | "expected: plan STATION ROUND NAME=WEIGHT ..."
   load_usage        | "expected: load STATION ROUND EDITION TURN"
+  amend_usage       | "expected: amend STATION ROUND EDITION TURN NAME=WEIGHT ..."
   clear_usage       | "expected: clear STATION ROUND"
   show_usage        | "expected: show STATION"
   stock_usage       | "expected: stock"
@@ -36,8 +44,11 @@ pub fn parse(datagram: [u8]) -> Request? fails Malformed {
   text = datagram.utf8_lossy()  // No word can hold the character that replaces a bad byte.
   words = text.words().list()
   match words {
-    ["plan", station, round, ..] =>
-      :plan(parse_name(station), parse_number(round, :round), parse_lifters(words[3..]))
+    ["plan", station, round, ..] => :plan(
+      parse_name(station),
+      parse_number(round, :round),
+      Lifters.of(parse_lifters(words[3..], :plan_usage)) else fail :lifter_count,
+    )
     ["plan", ..] => fail :plan_usage
     ["load", station, round, edition, turn] => :load(
       parse_name(station),
@@ -46,6 +57,14 @@ pub fn parse(datagram: [u8]) -> Request? fails Malformed {
       parse_number(turn, :turn),
     )
     ["load", ..] => fail :load_usage
+    ["amend", station, round, edition, turn, ..] => :amend(
+      parse_name(station),
+      parse_number(round, :round),
+      parse_number(edition, :edition),
+      parse_number(turn, :turn),
+      parse_lifters(words[5..], :amend_usage),
+    )
+    ["amend", ..] => fail :amend_usage
     ["clear", station, round] => :clear(parse_name(station), parse_number(round, :round))
     ["clear", ..] => fail :clear_usage
     ["show", station] => :show(parse_name(station))
@@ -62,14 +81,14 @@ fn parse_number(word: Str, fault: Malformed) -> u32 fails Malformed {
   u32.of(word.to_u64() else fail fault) else fail fault
 }
 
-fn parse_lifters(words: [Str]) -> Lifters fails Malformed {
+fn parse_lifters(words: [Str], usage: Malformed) -> List<Lifter> fails Malformed {
   var lifters = List<Lifter>()
   for word in words {
-    (name, some(digits)) = word.cut('=') else fail :plan_usage
+    (name, some(digits)) = word.cut('=') else fail usage
     if lifters.any(lifter => lifter.name == name) { fail :repeated_lifter }
     target = Weight.of(Amount.read(digits) else fail :weight) else fail :weight
     lifters.push(Lifter { name: parse_name(name), target })
   }
 
-  Lifters.of(lifters) else fail :lifter_count
+  lifters
 }

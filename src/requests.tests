@@ -32,11 +32,24 @@ test "a load names a station, a round, an edition and a turn" {
   expect parse("load a 1 0 {number}") fails :turn
 }
 
+test "an amend names the same, and then any number of lifters" {
+  expect parse("amend a 3 2 1") == :amend("a", 3, 2, 1, [])
+  expect parse("amend a 3 2 1 bo=60") == :amend("a", 3, 2, 1, [Lifter { name: "bo", target: 60 }])
+  expect parse("amend a 3 2 1 a=1 b=1 c=1 d=1 e=1 f=1 g=1 h=1 i=1") succeeds
+  expect parse(each("amend", "amend a 3 2", "amend a 3 2 1 bo")) fails :amend_usage
+  expect parse("amend a 3 -2 1") fails :edition
+  expect parse("amend a 3 2 bo=60") fails :turn
+  expect parse("amend a 3 2 1 bo=60 bo=70") fails :repeated_lifter
+}
+
 test "a weight is never rounded or guessed" {
   weight = each("", "0", "-60", "60.001", "2000.01", "60kg", "60,5", "9999999999999999999999")
   expect parse("plan a 1 ann={weight}") fails :weight
 }
 
 test "no datagram makes the parser panic" (tail: List<u8>) {
-  _ = parse(concat([each("", "plan ", "plan a 1 ann=", "load a 1 "), tail])) catch _ {}
+  _ = parse(concat([
+    each("", "plan ", "plan a 1 ann=", "load a 1 ", "amend a 1 1 "),
+    tail,
+  ])) catch _ {}
 }

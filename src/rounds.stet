@@ -26,9 +26,13 @@ pub type Round {
   pub readonly lifters: Lifters,
   pub readonly turns: List<Turn>,
   pub readonly edition: Edition = 0,
+
+  // How many turns the amend that made this edition kept. Their lifters come first in `lifters`,
+  // and then those that it listed, as they were sent.
+  pub readonly kept: Size = 0,
   pub readonly loaded: Size = 0,  // the furthest turn that the station has said is on its bar
 }
-  claim @loaded <= @turns.size
+  claim @kept <= @loaded <= @turns.size
 
   // Each lifter has exactly one turn.
   claim @turns.size == @lifters.size
@@ -61,6 +65,50 @@ pub fn Round.plan(
     planner.is_nearest(bar, free, lifters[turn.lifter].target, turn.stack)
   }
 
+  Round { number, bar, start, lifters, turns: plan_turns(bar, start, lifters, free) }
+}
+
+// The round with its first `kept` turns loaded, and turns for `listed` in place of the rest.
+// `free` is the plates that the station may use, including those on its bar.
+pub fn Round.amended(self, edition: Edition, kept: Size, listed: [Lifter], free: [Pairs]) -> Round {
+  proved require kept <= @turns.size and 1 <= kept + listed.size <= planner.max_lifters
+  proved require free.size <= gym.max_plate_kinds and loadings.lists_each_once(free)
+  proved require loadings.can_supply(free, @stack_after(kept))
+  proved require listed.all(lifter => lifter.target >= @bar)
+
+  claim never panics except ["deep recursion"]
+  claim result.edition == edition and result.kept == kept and result.loaded == kept
+  claim result.begins_as(self, kept) and result.lifters[kept..] == listed
+  claim every turn in result.turns[kept..] {
+    turn.lifter >= kept
+      and planner.is_nearest(@bar, free, result.lifters[turn.lifter].target, turn.stack)
+  }
+
+  kept_lifters = List.filled_by(kept, at => @lifter_at(at))
+  kept_turns = List.filled_by(kept, at => Turn { lifter: at, stack: @turns[at].stack })
+  new_turns = plan_turns(@bar, @stack_after(kept), listed, free)
+    .map(turn => Turn { ..turn, lifter: kept + turn.lifter })
+  Round {
+    ..self,
+    lifters: kept_lifters + listed,
+    turns: kept_turns + new_turns,
+    edition,
+    kept,
+    loaded: kept,
+  }
+}
+
+fn plan_turns(bar: Weight, start: Stack, lifters: [Lifter], free: [Pairs]) -> List<Turn> {
+  proved require free.size <= gym.max_plate_kinds and loadings.lists_each_once(free)
+  proved require loadings.can_supply(free, start) and lifters.all(lifter => lifter.target >= bar)
+  proved require lifters.size <= planner.max_lifters
+
+  claim never panics except ["deep recursion"]
+  claim is_fair(bar, lifters, result)
+  claim every turn in result {
+    planner.is_nearest(bar, free, lifters[turn.lifter].target, turn.stack)
+  }
+
   turns = planner.plan(bar, start, free, lifters.map(lifter => lifter.target))
   prove every turn in turns {
     turn.lifter < lifters.size
@@ -71,7 +119,7 @@ pub fn Round.plan(
 
   prove is_fair(bar, lifters, turns)
   if not is_fair(bar, lifters, turns) { panic("the planner's turns don't suit the lifters") }
-  Round { number, bar, start, lifters, turns }
+  turns
 }
 
 fn is_fair(bar: Weight, lifters: [Lifter], turns: [Turn]) -> Bool {
@@ -95,9 +143,41 @@ pub fn Round.is_same_plan(self, other: Round) -> Bool {
   Round { ..self, loaded: 0 } == Round { ..other, loaded: 0 }
 }
 
-// Whether this is the same round as `earlier`, with none of its progress undone.
+// Whether two rounds have the same number, bar and start, and the same first `turns` turns.
+pub fn Round.begins_as(self, other: Round, turns: Size) -> Bool {
+  @number == other.number
+    and @bar == other.bar
+    and @start == other.start
+    and turns <= min(@turns.size, other.turns.size)
+    and every at in 0..turns {
+      @lifter_at(at) == other.lifter_at(at) and @turns[at].stack == other.turns[at].stack
+    }
+}
+
+// Whether this is the same round as `earlier`, with none of its progress undone. Only a higher
+// edition may have other turns, and only after those that were loaded.
 pub fn Round.continues(self, earlier: Round) -> Bool {
-  @is_same_plan(earlier) and @loaded >= earlier.loaded
+  is_amended = @edition > earlier.edition and @begins_as(earlier, earlier.loaded)
+  @loaded >= earlier.loaded and (@is_same_plan(earlier) or is_amended)
+}
+
+// Whether this edition came from an amend with that turn and those lifters.
+pub fn Round.came_from_amend(self, turn: Size, listed: [Lifter]) -> Bool {
+  @edition > 0 and turn == @kept and listed == @lifters[@kept..]
+}
+
+// Who lifts at this position in the lifting order, which counts from 0.
+pub fn Round.lifter_at(self, at: Size) -> Lifter {
+  require at < @turns.size
+
+  @lifters[@turns[at].lifter]
+}
+
+// Whether someone has one of the first `turns` turns.
+pub fn Round.has_lifted(self, name: Name, turns: Size) -> Bool {
+  require turns <= @turns.size
+
+  @turns[..turns].any(turn => @lifters[turn.lifter].name == name)
 }
 
 // What's on the bar once this many turns have been loaded.
