@@ -3,7 +3,7 @@ import random
 import server/scenarios {
   checkpoint, power_loss, send_sigterm, set_disk_fault, start, wait, udp_connect_to, write_bytes,
 }
-import ./referee { Referee }
+import ./referee { Progress, Referee }
 
 with scenarios
 
@@ -469,4 +469,97 @@ test "a class can follow every reply, despite late datagrams and power failures"
       exchange => exchange.reply.any(line => line.cut_text("stack=").1?.count(",") == 23)
     )
   }
+}
+
+fn lifter_words(targets: Map<Text, Int>) -> Text {
+  targets.map((name, target) => " {name}={decimal(target)}").join("")
+}
+
+// Most of those who are still to lift stay, a few with another target, and someone may join them.
+fn Class.lifters_after(self, edit rng: random.Rng, at: Progress, turn: Int) -> Map<Text, Int> {
+  var targets = Map<Text, Int>()
+  for (name, target) in at.lifters[turn..] {
+    choice = rng.below(6)
+    if choice > 0 {
+      targets[name] = if choice == 1 { @target(edit rng) } else { target }
+    }
+  }
+
+  lifters = turn + targets.size
+  if lifters == 0 or (lifters < 8 and rng.below(3) == 0) {
+    targets["late{at.edition}"] = @target(edit rng)
+  }
+
+  targets
+}
+
+// A request that worked, with the round and edition that it left its station on.
+data Sent { station: Text, round: Int, edition: Int, request: Text, reply: List<Text> }
+
+fn Sent.send_again(self, referee: Referee) {
+  at = referee.progress(@station) else panic("the station has a round")
+  expect send(@request)
+    == if at.round > @round {
+      ["refused {@station} {@round} stale latest={at.round}"]
+    } else if at.edition > @edition {
+      ["refused {@station} {@round} edition latest={at.edition}"]
+    } else {
+      @reply
+    }
+}
+
+test "a class can load and amend its turns, despite late datagrams and power failures" {
+  set_time_limit(120s)
+  class = each(kilogram_class, pound_class, crowded_class)
+  var rng = random.new(each(1, 2)), referee = Referee(class.plates, class.stations())
+  var history = List<Sent>(), improved = 0
+  with_gym(class.gym_file(), () => {
+    for number in 1..=3 * class.requests {
+      station = station_names[rng.below(3)]
+      choice = rng.below(5)
+      (request, reply) = match referee.progress(station) {
+        some(at) if choice < 2 => {
+          turn = rng.below(at.lifters.size + 1)
+          values = "{station} {at.round} {at.edition} {turn}"
+          answer = send("load {values}")
+          expect answer == ["loaded {values}"]
+          referee.load(station, turn)
+          ("load {values}", answer)
+        }
+        some(at) if choice < 4 => {
+          edition = at.edition + 1 + rng.below(2)
+          turn = min(at.loaded + rng.below(2), at.lifters.size)
+          targets = class.lifters_after(edit rng, at, turn)
+          amend = "amend {station} {at.round} {edition} {turn}{lifter_words(targets)}"
+          answer = send(amend)
+          improved += referee.amend(station, edition, turn, targets, answer)
+          (amend, answer)
+        }
+        else => {
+          targets = Map.of_pairs(
+            List.filled_by(1 + rng.below(6), i => ("lifter{i}", class.target(edit rng)))
+          )
+          plan = "plan {station} {number}{lifter_words(targets)}"
+          answer = send(plan)
+          _ = referee.follow(station, number, targets, answer)
+          (plan, answer)
+        }
+      }
+
+      now_at = referee.progress(station) else panic("the station has a round")
+      history.push(Sent { station, round: now_at.round, edition: now_at.edition, request, reply })
+      if rng.below(30) == 0 {
+        power_loss()
+        start([])
+      }
+
+      history[max(history.size - 1 - rng.below(12), 0)].send_again(referee)
+      referee.check_stock(send("stock"))
+      for shown in station_names { referee.check_show(shown, send("show {shown}")) }
+    }
+  })
+
+  // Plates were freed that a substitute could use. The crowded class's substitutes are mostly for
+  // full bars and odd hundredths, which more plates don't help.
+  if class != crowded_class { expect improved > 0 }
 }

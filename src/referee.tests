@@ -5,9 +5,11 @@ data Bar {
   weight: Int,
   left: List<Int> = [],
   right: List<Int> = [],
-  claimed: Map<Int, Int> = Map(),  // the most single plates of each weight that its round uses
+  claimed: Map<Int, Int> = Map(),  // the most single plates of each weight that it still needs
   round: Int? = none,
   plan: List<Text> = [],  // the reply that its round follows
+  edition: Int = 0,
+  loaded: Int = 0,
 }
 
 pub type Referee { owned: Map<Int, Int>, bars: Map<Text, Bar> }
@@ -31,15 +33,71 @@ pub fn Referee.follow(
   targets: Map<Text, Int>,
   reply: [Text],
 ) -> Int {
-  var bar = Bar { ..@bar(station), claimed: Map(), round, plan: reply }
-  var waiting = copy targets, substitutes = 0
+  bar = Bar { ..@bar(station), round, plan: reply, edition: 0, loaded: 0 }
   expect reply[0].starts_with("round {station} {round} ")
   expect hundredths(field(reply[0], "bar")) == bar.weight
   expect plates(field(reply[0], "start")) == bar.left
+  @follow_turns(station, bar, targets)
+}
+
+// Returns how many of the lifters kept their target and got more than before.
+pub fn Referee.amend(
+  edit self,
+  station: Str,
+  edition: Int,
+  turn: Int,
+  targets: Map<Text, Int>,
+  reply: [Text],
+) -> Int {
+  before = copy @bar(station)
+  expect reply[0] == "{before.plan[0].cut_text(" edition=").0} edition={edition}"
+  expect reply[1..turn + 1] == before.plan[1..turn + 1]
+  on_bar = before.stack_at(turn)
+  bar = Bar { ..before, left: on_bar, right: on_bar, plan: reply, edition, loaded: turn }
+  _ = @follow_turns(station, bar, targets)
+
+  var improved = 0
+  for line in reply[turn + 1..] {
+    // These are the words with the lifter's name and target.
+    earlier =
+      before.plan.first_where(it => it.starts_with(line.cut_text("weight=").0)) else continue
+    gain = hundredths(field(line, "weight")) - hundredths(field(earlier, "weight"))
+    expect gain >= 0
+    if gain > 0 { improved += 1 }
+  }
+
+  improved
+}
+
+pub fn Referee.load(edit self, station: Str, turn: Int) {
+  var bar = Bar { ..@bar(station), claimed: Map() }
+  bar.loaded = max(bar.loaded, turn)
+  for later in bar.loaded..bar.plan.size {
+    bar.left = bar.stack_at(later)
+    bar.right = bar.stack_at(later)
+    bar.claim_plates()
+  }
+
+  @bars[station] = bar
+}
+
+// Where a station has got to. `lifters` has each one's name and target, in lifting order.
+pub data Progress { round: Int, edition: Int, loaded: Int, lifters: List<(Text, Int)> }
+
+pub fn Referee.progress(self, station: Str) -> Progress? {
+  Bar { round, edition, loaded, plan, .. } = @bar(station)
+  number = try round
+  lifters = plan[1..].map(line => (Text(line.words().list()[1]), hundredths(field(line, "target"))))
+  Progress { round: number, edition, loaded, lifters }
+}
+
+// Follows the turns after the one that's on the bar, and returns how many are substitutes.
+fn Referee.follow_turns(edit self, station: Str, start: Bar, targets: Map<Text, Int>) -> Int {
+  var bar = Bar { ..start, claimed: Map() }, waiting = copy targets, substitutes = 0
   bar.claim_plates()
 
   possible = @possible_weights(station)
-  for line in reply[1..] {
+  for line in start.plan[start.loaded + 1..] {
     [_, name, _, _, mark, ..] = line.words().list()[..] else panic("a turn has more words")
     target = waiting.swap_remove(name) else panic("{name} isn't waiting for a turn")
     bar.change(plates(field(line, "remove")), plates(field(line, "add")))
@@ -63,7 +121,11 @@ pub fn Referee.follow(
 
 pub fn Referee.check_show(self, station: Str, reply: [Text]) {
   bar = @bar(station)
-  if bar.round is none { expect reply == ["idle {station}"] } else { expect reply == bar.plan }
+  expect reply == match bar.round {
+    none => ["idle {station}"]
+    some(_) if bar.loaded == 0 => bar.plan
+    some(round) => bar.plan + ["loaded {station} {round} {bar.edition} {bar.loaded}"]
+  }
 }
 
 pub fn Referee.check_stock(self, reply: [Text]) {
@@ -105,6 +167,10 @@ fn Referee.possible_weights(self, station: Str) -> List<Int> {
   }
 
   fewest_pairs.keys()
+}
+
+fn Bar.stack_at(self, turn: Int) -> List<Int> {
+  plates(field(@plan[turn], if turn == 0 { "start" } else { "stack" }))
 }
 
 fn Bar.change(edit self, remove: [Int], add: [Int]) {
