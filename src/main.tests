@@ -361,6 +361,60 @@ test "two stations follow and amend their rounds, through late requests and a re
   })
 }
 
+// Each request comes from its own socket.
+fn send_together(requests: [Str]) -> List<List<Text>> {
+  tasks.map_index(requests.size, at => send(requests[at], "display{at}"))
+}
+
+test "when two amends ask for the same freed plates at once, only one gets them" {
+  with_two_rounds(() => {
+    _ = send("load a 2 0 2")
+    replies =
+      simulate(only: [], () => send_together(["amend a 2 1 2 ed=80", "amend b 1 1 1 di=50"]))
+    expect replies.count(reply => reply.last()?.contains(" exact ") == true) == 1
+    expect replies.count(reply => reply.last()?.contains(" SUBSTITUTE ") == true) == 1
+  })
+}
+
+test "a load and an amend that race can't both work if they disagree about a turn" {
+  with_two_rounds(() => {
+    replies = simulate(only: [], () => send_together(["load a 2 0 2", "amend a 2 1 1 ann=40"]))
+    if replies[0] == ["loaded a 2 0 2"] {
+      expect replies[1] == ["refused a 2 behind loaded=2"]
+      expect send("show a") == plan_of_a + replies[0]
+    } else {
+      expect replies[0] == ["refused a 2 edition latest=1"]
+      expect send("show a") == replies[1] + ["loaded a 2 1 1"]
+    }
+  })
+}
+
+test "whatever fails, a load or an amend that was answered is kept" {
+  with_two_rounds(() => {
+    replies = simulate(() => send_together(["load a 2 0 2", "amend b 1 1 1 di=50"]))
+    power_loss()
+    start([])
+    (a, b) = (send("show a"), send("show b"))
+    if replies[0] == ["loaded a 2 0 2"] { expect a == plan_of_a + replies[0] }
+    if replies[1].size > 1 { expect b == replies[1] + ["loaded b 1 1 1"] }
+
+    // Station b has the 10s only if station a is known to have finished with them.
+    if b.has(amended_b[2]) { expect a.has("loaded a 2 0 2") }
+  })
+}
+
+test "an amend that can't be saved changes nothing, but a repeat of one that was is answered" {
+  with_two_rounds(() => {
+    _ = send("load a 2 0 2")
+    _ = send("amend b 1 1 1 di=50")
+    set_disk_fault(:full)
+    expect send("amend b 1 2 1") == ["retry b 1"] and has_free(10, 0)
+    expect send("amend b 1 1 1 di=50") == amended_b
+    set_disk_fault(:ok)
+    expect send("amend b 1 2 1")[0].ends_with(" edition=2") and has_free(10, 2)
+  })
+}
+
 // ## A whole class
 
 // A gym with stations a, b and c, and the targets that its class asks for. Weights are in

@@ -29,9 +29,12 @@ fn target(station: Int, round: Int, lifter: Int) -> Int {
   100 * if station < 2 { 2000 - lifter * (station + 40 * round) } else { 80 + 4 * lifter + round }
 }
 
+fn lifter_words(station: Int, round: Int) -> Text {
+  List.filled_by(lifters, i => "{long_name(i)}={decimal(target(station, round, i))}").join(" ")
+}
+
 fn largest_request(station: Int, round: Int) -> Text {
-  targets = List.filled_by(lifters, i => "{long_name(i)}={decimal(target(station, round, i))}")
-  "plan {long_name(station)} {round} {targets.join(" ")}"
+  "plan {long_name(station)} {round} {lifter_words(station, round)}"
 }
 
 // Returns each weight up to 2000 that the bar can have, with at most 24 plates at each end.
@@ -116,6 +119,20 @@ fn plan_round(port: net.Port, round: Int) -> List<Text> {
   plans
 }
 
+// Every station at once replaces all of round 2's turns with round 3's targets, and then loads one.
+// Returns what `show` should give for each.
+fn amend_and_load(port: net.Port) -> List<Text> {
+  possible = possible_weights()
+  tasks.map_index(stations, station => {
+    edition = "{long_name(station)} 2 4294967295"
+    plan = ask(port, "amend {edition} 0 {lifter_words(station, 3)}")
+    check_plan(plan, station, 3, possible)
+    loaded = ask(port, "load {edition} {lifters}")
+    if loaded != "loaded {edition} {lifters}\n" { panic("not loaded: {loaded}") }
+    plan + loaded
+  })
+}
+
 fn main() {
   port = settings.port("PORT") else panic("PORT isn't set")
   io.save("gym.json", largest_gym())
@@ -130,9 +147,17 @@ fn main() {
   if ask(port, "stock").count("\nbusy ") != stations { panic("a station isn't busy") }
   for station, plan in plans {
     if ask(port, "show {long_name(station)}") != plan { panic("show gave another plan") }
+  }
+
+  amended = amend_and_load(port)
+  _ = exec.stop(second_run, :kill, 10s)
+
+  third_run = start_server(port)
+  for station, shown in amended {
+    if ask(port, "show {long_name(station)}") != shown { panic("a restart undid progress") }
     if not ask(port, "clear {long_name(station)} 2").starts_with("cleared") { panic("not cleared") }
   }
 
   if ask(port, "stock").count("free=65535") != 16 { panic("some plates weren't freed") }
-  if exec.stop(second_run, :term, 10s) is not :exited(0) { panic("the server didn't stop cleanly") }
+  if exec.stop(third_run, :term, 10s) is not :exited(0) { panic("the server didn't stop cleanly") }
 }
