@@ -238,6 +238,11 @@ pub fn Floor.plan(
     }
   }
 
+  // A new round is edition 0, and has nothing loaded, so it holds the plates that it starts with.
+  claim if succeeds and (old self).round_at(name)?.number != number {
+    result.edition == 0 and result.loaded == 0
+  }
+
   // An idle or cleared station starts from an empty bar.
   claim if succeeds and (old self).round_at(name) is none { result.start.is_empty() }
 
@@ -289,7 +294,11 @@ fn refuse_under_bar(lifters: [Lifter], bar: Weight) fails Refusal {
 }
 
 // Puts a station on a round that was planned from the plates that are free for it.
-inline fn Floor.hold(edit self, at: Size, round: Round, free: [Pairs]) {
+fn Floor.hold(edit self, at: Size, round: Round, free: [Pairs]) {
+  proved require at < @stations.size and free == @free_for(at)
+  proved require loadings.can_supply(free, round.stack_after(round.loaded))
+  proved require every turn in round.turns[round.loaded..] { loadings.can_supply(free, turn.stack) }
+
   planned = Station { ..@stations[at], activity: :lifting(round) }
   proof fits_what_is_free(round, free)
   if not planned.uses_only(@stock)

@@ -1,5 +1,7 @@
 // One station's plan for one round. The planner only proposes a plan. Whatever a display is told
 // comes from a Round, and this is the only module that can make one.
+part proofs/rounds
+
 import server/store
 import ./gym { Name }
 import ./loadings { Pairs }
@@ -86,8 +88,9 @@ pub fn Round.amended(self, edition: Edition, kept: Size, listed: [Lifter], free:
 
   kept_lifters = List.filled_by(kept, at => @lifter_at(at))
   kept_turns = List.filled_by(kept, at => Turn { lifter: at, stack: @turns[at].stack })
-  new_turns = plan_turns(@bar, @stack_after(kept), listed, free)
-    .map(turn => Turn { ..turn, lifter: kept + turn.lifter })
+  planned = plan_turns(@bar, @stack_after(kept), listed, free)
+  new_turns = planned.map(turn => Turn { ..turn, lifter: kept + turn.lifter })
+  proof join_turns(kept_turns, planned, new_turns)
   Round {
     ..self,
     lifters: kept_lifters + listed,
@@ -135,12 +138,17 @@ fn is_fair(bar: Weight, lifters: [Lifter], turns: [Turn]) -> Bool {
 pub fn Round.with_loaded(self, turn: Size) -> Round {
   require turn <= @turns.size
 
+  // `is_same_plan` is written with this function, so it has its own claims.
+  claim result.number == @number and result.bar == @bar and result.start == @start
+  claim result.lifters == @lifters and result.turns == @turns
+  claim result.edition == @edition and result.kept == @kept
+
   Round { ..self, loaded: max(@loaded, turn) }
 }
 
 // Whether two rounds differ only in how far they've been loaded.
 pub fn Round.is_same_plan(self, other: Round) -> Bool {
-  Round { ..self, loaded: 0 } == Round { ..other, loaded: 0 }
+  @with_loaded(@turns.size) == other.with_loaded(other.turns.size)
 }
 
 // Whether two rounds have the same number, bar and start, and the same first `turns` turns.
@@ -169,6 +177,8 @@ pub fn Round.came_from_amend(self, turn: Size, listed: [Lifter]) -> Bool {
 // Who lifts at this position in the lifting order, which counts from 0.
 pub fn Round.lifter_at(self, at: Size) -> Lifter {
   require at < @turns.size
+
+  claim result == @instruction(at).lifter
 
   @lifters[@turns[at].lifter]
 }
