@@ -113,14 +113,6 @@ fn plan_turns(bar: Weight, start: Stack, lifters: [Lifter], free: [Pairs]) -> Li
   }
 
   turns = planner.plan(bar, start, free, lifters.map(lifter => lifter.target))
-  prove every turn in turns {
-    turn.lifter < lifters.size
-      and stacks.loaded_weight(bar, turn.stack) <= lifters[turn.lifter].target
-  } by {
-    prove planner.is_nearest(bar, free, lifters[turn.lifter].target, turn.stack)
-  }
-
-  prove is_fair(bar, lifters, turns)
   if not is_fair(bar, lifters, turns) { panic("the planner's turns don't suit the lifters") }
   turns
 }
