@@ -101,7 +101,7 @@ A request doesn't name its class, so only the two minutes after a `clear` tell o
 - When a turn is planned, by a `plan` or an `amend`, no stack that fits on a bar, made of plates that the other stations don't hold, comes nearer to a lifter's target without going over. So a target that can be made always is.
 - A turn takes plates off from the outside only, leaves on all that could stay, and ends with its stated stack. It starts from the turn before, from the last turn of the station's previous round, or from an empty bar if the station was idle or cleared.
 - While a station is on a round, asking for it again gives the same plan, or is refused once the round has been amended. An earlier `plan` or `clear` is refused. A refusal changes nothing, and no request changes another station's round.
-- A `load` works for just the turns of the station's current round and edition. It changes only the furthest loaded turn, which never goes back.
+- A `load` works for just the turns of the station's current round and edition. It leaves the plan as it was, and the furthest loaded turn never goes back.
 - An `amend` keeps the turns up to its TURN, which include all that have been loaded. Nobody who has one of those gets a second, and nobody whose target is the same gets less than in the edition that it replaces.
 - An `amend` of a lower edition or another round is refused, and one of the current edition changes nothing. One of a higher edition is refused only for `behind`, `turns`, `already-lifted` or `under-bar`, and never for lack of plates.
 - For two minutes after a `clear`, a `plan` for that round or an earlier one is refused, and a repeat of the `clear` works and only starts the two minutes again.
