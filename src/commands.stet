@@ -22,6 +22,9 @@ pub fn respond(datagram: [u8]) -> Text? {
     :amend(station, number, edition, turn, lifters) => change(station, number, (floor, now) => {
       replies.round(station, floor.amend(station, number, edition, turn, lifters, now))
     })
+    :back(station, number, edition, turn) => change(station, number, (floor, now) => {
+      replies.round(station, floor.step_back(station, number, edition, turn, now))
+    })
     :clear(station, number) => change(station, number, (floor, now) => {
       floor.clear(station, number, now)
       replies.cleared(station, number)

@@ -54,7 +54,7 @@ pub proof fn bars_have_no_other_plates(floor: Floor, at: Size, turns_loaded: Siz
   claim floor.stations[at].pairs_on_bar(turns_loaded, weight) == 0
 }
 
-// A station may be further on than it has said, but it never goes back.
+// A station may be further on than it has said, but it's taken not to be behind.
 spec fn Station.pairs_on_bar(self, turns_loaded: Size, weight: Weight) -> Int {
   :lifting(round) = @activity else return 0
   reached = min(max(turns_loaded, round.loaded), round.turns.size)
@@ -84,11 +84,12 @@ pub type Refusal =
   | stale(latest: RoundNumber)            // The station has gone past this round.
   | no_plan                               // The station isn't on this round.
   | edition(latest: Edition)              // The round is on another edition.
-  | changed                               // The round was planned for other lifters or targets.
+  | changed                               // Another request made this round or edition.
   | behind(loaded: Size)                  // A turn that would be replaced has been loaded.
   | turns                                 // There's no such turn, or there'd be too few or many.
   | already_lifted(lifter: Name)          // This lifter has one of the turns that are kept.
   | under_bar(lifter: Name, bar: Weight)  // Even the empty bar is over this lifter's target.
+  | no_plates(plate: Weight)              // Too few of these are left for the turns taken back.
 
 // A floor has no plates or stations until it's refitted.
 pub fn Floor.new() -> Floor { Floor {} }
@@ -293,7 +294,7 @@ fn refuse_under_bar(lifters: [Lifter], bar: Weight) fails Refusal {
   }
 }
 
-// Puts a station on a round that was planned from the plates that are free for it.
+// Puts a station on a round that needs only the plates that are free for it.
 fn Floor.hold(edit self, at: Size, round: Round, free: [Pairs]) {
   proved require at < @stations.size and free == @free_for(at)
   proved require loadings.can_supply(free, round.stack_after(round.loaded))
@@ -321,7 +322,7 @@ proof fn fits_what_is_free(round: Round, free: [Pairs]) {
   claim every pairs in free { round.pairs_needed(pairs.weight) <= pairs.count }
 }
 
-// The round that a `load` or an `amend` is about, which has to be the one that the station is on.
+// The round that a `load`, `amend` or `back` is about. The station has to be on it.
 fn Station.current_round(self, number: RoundNumber, now: Moment) -> Round fails Refusal {
   if @activity is :lifting(round) and round.number == number { return round }
   if @latest_round(now) is some(latest) and number <= latest { fail :stale(latest) }
@@ -385,6 +386,7 @@ pub fn Floor.amend(
   claim if succeeds {
     result.number == number
       and result.edition == edition
+      and not result.is_from_back
       and result.kept == turn
       and result.lifters[turn..] == lifters
       and @round_at(name) == result
@@ -394,7 +396,11 @@ pub fn Floor.amend(
   // That's never refused for lack of plates.
   claim match (old self).round_at(name) {
     some(current) if number == current.number and edition == current.edition => self == old self
-      and succeeds == (edition > 0 and turn == current.kept and lifters == current.lifters[turn..])
+      and succeeds
+        == (edition > 0
+          and not current.is_from_back
+          and turn == current.kept
+          and lifters == current.lifters[turn..])
     some(current) if number == current.number and edition > current.edition =>
       succeeds == can_amend(current, turn, lifters)
     else => fails
@@ -461,6 +467,45 @@ spec fn can_amend(round: Round, turn: Int, lifters: [Lifter]) -> Bool {
       lifter.target >= round.bar
         and every kept in round.turns[..turn] { round.lifters[kept.lifter].name != lifter.name }
     }
+}
+
+// Takes it that an earlier turn's stack is what's really on the bar. The station has to hold the
+// plates from that turn on again, and they may have gone since a load freed them.
+pub fn Floor.step_back(
+  edit self,
+  name: Name,
+  number: RoundNumber,
+  edition: Edition,
+  turn: TurnNumber,
+  now: Moment,
+) -> Round fails Refusal {
+  at = @find(name)
+  current = @stations[at].current_round(number, now)
+  if edition < current.edition { fail :edition(current.edition) }
+  if edition == current.edition {
+    if not current.came_from_back(turn) { fail :changed }
+    return current
+  }
+
+  if turn >= current.loaded { fail :turns }
+
+  free = @free_for(at)
+  for taken_back in Int(turn)..current.loaded {
+    refuse_missing_plates(current.stack_after(taken_back), free)
+  }
+
+  round = current.stepped_back(edition, turn)
+  @hold(at, round, free)
+  round
+}
+
+fn refuse_missing_plates(stack: Stack, free: [Pairs]) fails Refusal {
+  for plate in stack {
+    needed = stacks.count(stack, plate)
+    if not free.any(pairs => pairs.weight == plate and needed <= pairs.count) {
+      fail :no_plates(plate)
+    }
+  }
 }
 
 // Frees a station's plates, once its bar has been stripped after round `number`. That may be a

@@ -348,6 +348,96 @@ test "the rule for saving refuses an old edition, and a change to a turn that wa
   expect not rewritten.respects_rounds_of(before)
 }
 
+// ## Stepping back
+
+fn floor_loaded_to(turn: TurnNumber) -> Floor {
+  var floor = floor_working_down()
+  floor.load("a", 2, 0, turn, noon)
+  floor
+}
+
+test "a back holds the plates from its turn on again" {
+  var floor = floor_loaded_to(3)
+  turn = each(0..=2)
+  expect floor.step_back("a", 2, 7, u32(turn), noon).loaded == turn
+  left_for_b: List<Amount> = [20, 20, 40]
+  expect floor.lift("b", 1, 80) == left_for_b[turn]
+}
+
+test "a back is refused for the first reason that fits, and changes nothing" {
+  var floor = floor_loaded_to(3)
+  _ = floor.step_back("a", 2, 5, 2, noon)
+  expect floor.lift("b", 1, 40) == 40
+  before = copy floor
+  expect floor.step_back("z", 1, 4, 3, noon) fails :unknown_station
+  expect floor.step_back("a", 1, 4, 3, noon) fails :stale(2)
+  expect floor.step_back("a", 3, 4, 3, noon) fails :no_plan
+  expect floor.step_back("a", 2, 4, each(1, 3), noon) fails :edition(5)
+  expect floor.step_back("a", 2, 5, each(1, 3), noon) fails :changed
+  expect floor.step_back("a", 2, 6, each(2, 3, 4294967295), noon) fails :turns
+  expect floor.step_back("a", 2, 6, 1, noon) fails :no_plates(10)
+  expect floor == before
+}
+
+test "a round with nothing loaded can't step back, and no back made edition 0" {
+  var floor = floor_working_down()
+  expect floor.step_back("a", 2, 1, 0, noon) fails :turns
+  expect floor.step_back("a", 2, 0, 0, noon) fails :changed
+}
+
+test "after a clear, a back is stale for two minutes, and then has no plan" {
+  var floor = floor_cleared_after(5)
+  expect floor.step_back("a", 5, 1, 0, noon + 119s) fails :stale(5)
+  expect floor.step_back("a", 5, 1, 0, noon + 2m) fails :no_plan
+}
+
+test "a back needs the plates of the turns in between, and works once they're free again" {
+  var floor = floor_on_round(1, 80)
+  _ = floor.amend("a", 1, 1, 1, [three_lifters[2]], noon)
+  floor.load("a", 1, 1, 2, noon)
+  expect floor.lift("b", 1, 60) == 60
+
+  // The bar is empty at both turn 0 and turn 2.
+  expect floor.step_back("a", 1, 2, 0, noon) fails :no_plates(20)
+  floor.clear("b", 1, noon)
+  expect floor.step_back("a", 1, 2, 0, noon).loaded == 0
+}
+
+test "a back can't have a plate that the gym's file has dropped" {
+  var floor = floor_loaded_to(3)
+  floor.refit(Gym { ..small_gym, plates: [Plates { weight: 20, count: 2 }] })
+  expect floor.step_back("a", 2, 1, 1, noon) fails :no_plates(10)
+  expect floor.step_back("a", 2, 1, 2, noon).loaded == 2
+}
+
+test "a back and an amend of the same edition and turn don't repeat each other" {
+  var floor = floor_loaded_to(3)
+  _ = floor.step_back("a", 2, 1, 2, noon)
+  expect floor.amend("a", 2, 1, 2, three_lifters[2..], noon) fails :changed
+  amended = floor.amend("a", 2, 2, 2, three_lifters[2..], noon)
+  expect floor.step_back("a", 2, 2, 2, noon) fails :changed
+  expect floor.amend("a", 2, 2, 2, three_lifters[2..], noon) == amended
+}
+
+test "the rule for saving lets only a new edition from a back go back, with the same turns" {
+  before = floor_loaded_to(2)
+  var next = copy before, amended = floor_working_down()
+  _ = next.step_back("a", 2, 1, 1, noon)
+  expect next.respects_rounds_of(before) and not before.respects_rounds_of(next)
+
+  var reloaded = copy next
+  reloaded.load("a", 2, 1, 2, noon)
+  expect reloaded.respects_rounds_of(next) and not next.respects_rounds_of(reloaded)
+
+  // The second of these lists has the turns as they were.
+  listed: List<Lifter> = each([di], [three_lifters[1], three_lifters[2]])
+  is_same = listed.size == 2
+  _ = amended.amend("a", 2, 1, 1, listed, noon)
+  expect not amended.respects_rounds_of(before)
+  _ = amended.step_back("a", 2, 2, 0, noon)
+  expect amended.respects_rounds_of(before) == is_same
+}
+
 // ## A display on a bad network
 
 data Step { number: RoundNumber, is_clear: Bool }

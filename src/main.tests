@@ -415,6 +415,83 @@ test "an amend that can't be saved changes nothing, but a repeat of one that was
   })
 }
 
+// ## Stepping back
+
+fn edition_of_a(edition: Int) -> List<Text> {
+  [
+    "round a 2 bar=20 start=20,10 edition={edition}",
+    "turn bo target=80 weight=80 exact remove=- add=- stack=20,10",
+    "turn ann target=60 weight=60 exact remove=10 add=- stack=20",
+    "turn ed target=80 weight=80 exact remove=- add=10 stack=20,10",
+  ]
+}
+
+test "two stations step back, through late requests and a restart" {
+  with_two_rounds(() => {
+    expect send("clear b 2") == ["cleared b 2"]
+    expect send("amend a 2 1 2 ed=80") == edition_of_a(1)
+
+    expect send("load a 2 1 3") == ["loaded a 2 1 3"]
+    for _ in 0..2 { expect send("back a 2 2 1") == edition_of_a(2) }
+    expect send("show a") == edition_of_a(2) + ["loaded a 2 2 1"]
+
+    expect send("load a 2 1 3") == ["refused a 2 edition latest=2"]
+    expect send("load a 2 2 2") == ["loaded a 2 2 2"]
+    expect send("back a 2 2 1") == edition_of_a(2)
+    shown = send("show a")
+    expect shown == edition_of_a(2) + ["loaded a 2 2 2"]
+
+    stock = send("stock")
+    for (request, reply) in [
+      ("back z 2 3 0", "refused z 2 unknown-station"),
+      ("back a 1 3 0", "refused a 1 stale latest=2"),
+      ("back a 3 3 0", "refused a 3 no-plan"),
+      ("back a 2 1 0", "refused a 2 edition latest=2"),
+      ("back a 2 2 0", "refused a 2 changed"),
+      ("amend a 2 2 1 ann=60 ed=80", "refused a 2 changed"),
+      ("back a 2 3 2", "refused a 2 turns"),
+      ("back a 2 3 3", "refused a 2 turns"),
+      ("back a 2 3", "malformed expected: back STATION ROUND EDITION TURN"),
+    ] {
+      expect send(request) == [Text(reply)] and send("stock") == stock and send("show a") == shown
+    }
+
+    expect send("back a 2 5 0") == edition_of_a(5)
+    power_loss()
+    start([])
+    expect send("show a") == edition_of_a(5) and send("back a 2 5 0") == edition_of_a(5)
+
+    expect send("amend a 2 6 0 bo=60") == [
+      "round a 2 bar=20 start=20,10 edition=6",
+      "turn bo target=60 weight=60 exact remove=10 add=- stack=20",
+    ]
+    expect send("back a 2 6 0") == ["refused a 2 changed"]
+
+    turns_of_b: List<Text> = [
+      "turn cy target=30 weight=30 exact remove=- add=5 stack=5",
+      "turn di target=20 weight=20 exact remove=5 add=- stack=-",
+    ]
+    expect send("plan b 3 cy=30") == ["round b 3 bar=20 start=-", turns_of_b[0]]
+    expect send("amend b 3 1 1 di=20") == ["round b 3 bar=20 start=- edition=1"] + turns_of_b
+    expect send("load b 3 1 2") == ["loaded b 3 1 2"] and has_free(5, 2)
+    expect send("back b 3 2 1") == ["round b 3 bar=20 start=- edition=2"] + turns_of_b
+    expect has_free(5, 0)
+  })
+}
+
+test "a back is refused while another station holds the plates that the mistaken load freed" {
+  with_two_rounds(() => {
+    _ = send("load a 2 0 2")
+    expect send("amend b 1 1 1 di=50") == amended_b
+    expect send("back a 2 1 1") == ["refused a 2 no-plates plate=10"]
+    expect send("show a") == plan_of_a + ["loaded a 2 0 2"]
+    expect send("show b") == amended_b + ["loaded b 1 1 1"]
+
+    _ = send("amend b 1 2 1")
+    expect send("back a 2 2 1") == edition_of_a(2)[..3] and has_free(10, 0)
+  })
+}
+
 // ## A whole class
 
 // A gym with stations a, b and c, and the targets that its class asks for. Weights are in

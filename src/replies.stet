@@ -70,6 +70,7 @@ pub fn refused(station: Name, number: RoundNumber, refusal: Refusal) -> Text {
     :turns => "turns"
     :already_lifted(lifter) => "already-lifted lifter={lifter}"
     :under_bar(lifter, bar) => "under-bar lifter={lifter} bar={format(bar)}"
+    :no_plates(plate) => "no-plates plate={format(plate)}"
   }
 
   "refused {station} {number} {reason}\n"

@@ -17,6 +17,7 @@ pub type Request =
     turn: TurnNumber,
     lifters: List<Lifter>,
   )
+  | back(station: Name, round: RoundNumber, edition: Edition, turn: TurnNumber)
   | clear(station: Name, round: RoundNumber)
   | show(station: Name)
   | stock
@@ -26,6 +27,7 @@ pub table Malformed | message: Str {
   plan_usage        | "expected: plan STATION ROUND NAME=WEIGHT ..."
   load_usage        | "expected: load STATION ROUND EDITION TURN"
   amend_usage       | "expected: amend STATION ROUND EDITION TURN NAME=WEIGHT ..."
+  back_usage        | "expected: back STATION ROUND EDITION TURN"
   clear_usage       | "expected: clear STATION ROUND"
   show_usage        | "expected: show STATION"
   stock_usage       | "expected: stock"
@@ -65,6 +67,13 @@ pub fn parse(datagram: [u8]) -> Request? fails Malformed {
       parse_lifters(words[5..], :amend_usage),
     )
     ["amend", ..] => fail :amend_usage
+    ["back", station, round, edition, turn] => :back(
+      parse_name(station),
+      parse_number(round, :round),
+      parse_number(edition, :edition),
+      parse_number(turn, :turn),
+    )
+    ["back", ..] => fail :back_usage
     ["clear", station, round] => :clear(parse_name(station), parse_number(round, :round))
     ["clear", ..] => fail :clear_usage
     ["show", station] => :show(parse_name(station))

@@ -42,6 +42,16 @@ test "an amend names the same, and then any number of lifters" {
   expect parse("amend a 3 2 1 bo=60 bo=70") fails :repeated_lifter
 }
 
+test "a back's values are read as a load's are" {
+  expect parse("back a 3 4294967295 0") == :back("a", 3, 4294967295, 0)
+  expect parse(each("back", "back a 2 3", "back a 2 3 1 ann=60")) fails :back_usage
+  expect parse("back a=b 2 3 1") fails :name
+  number = each("-1", "1.5", "4294967296")
+  expect parse("back a {number} 1 1") fails :round
+  expect parse("back a 1 {number} 1") fails :edition
+  expect parse("back a 1 1 {number}") fails :turn
+}
+
 test "a weight is never rounded or guessed" {
   weight = each("", "0", "-60", "60.001", "2000.01", "60kg", "60,5", "9999999999999999999999")
   expect parse("plan a 1 ann={weight}") fails :weight
@@ -49,7 +59,7 @@ test "a weight is never rounded or guessed" {
 
 test "no datagram makes the parser panic" (tail: List<u8>) {
   _ = parse(concat([
-    each("", "plan ", "plan a 1 ann=", "load a 1 ", "amend a 1 1 "),
+    each("", "plan ", "plan a 1 ann=", "load a 1 ", "amend a 1 1 ", "back a 1 "),
     tail,
   ])) catch _ {}
 }

@@ -29,10 +29,11 @@ pub type Round {
   pub readonly turns: List<Turn>,
   pub readonly edition: Edition = 0,
 
-  // How many turns the amend that made this edition kept. Their lifters come first in `lifters`,
-  // and then those that it listed, as they were sent.
+  // The turn named by the amend or back that made this edition. After an amend, the lifters up to
+  // that turn come first in `lifters`, and then those that it listed, as they were sent.
   pub readonly kept: Size = 0,
   pub readonly loaded: Size = 0,  // the furthest turn that the station has said is on its bar
+  pub readonly is_from_back: Bool = false,  // whether a back made this edition
 }
   claim @kept <= @loaded <= @turns.size
 
@@ -62,7 +63,7 @@ pub fn Round.plan(
   claim never panics except ["deep recursion"]
   claim result.number == number and result.bar == bar
   claim result.start == start and result.lifters == lifters
-  claim result.edition == 0 and result.loaded == 0
+  claim result.edition == 0 and result.loaded == 0 and not result.is_from_back
   claim every turn in result.turns {
     planner.is_nearest(bar, free, lifters[turn.lifter].target, turn.stack)
   }
@@ -81,6 +82,7 @@ pub fn Round.amended(self, edition: Edition, kept: Size, listed: [Lifter], free:
   claim never panics except ["deep recursion"]
   claim result.edition == edition and result.kept == kept and result.loaded == kept
   claim result.begins_as(self, kept) and result.lifters[kept..] == listed
+  claim not result.is_from_back
   claim every turn in result.turns[kept..] {
     turn.lifter >= kept
       and planner.is_nearest(@bar, free, result.lifters[turn.lifter].target, turn.stack)
@@ -98,6 +100,7 @@ pub fn Round.amended(self, edition: Edition, kept: Size, listed: [Lifter], free:
     edition,
     kept,
     loaded: kept,
+    is_from_back: false,
   }
 }
 
@@ -134,8 +137,16 @@ pub fn Round.with_loaded(self, turn: Size) -> Round {
   claim result.number == @number and result.bar == @bar and result.start == @start
   claim result.lifters == @lifters and result.turns == @turns
   claim result.edition == @edition and result.kept == @kept
+  claim result.is_from_back == @is_from_back
 
   Round { ..self, loaded: max(@loaded, turn) }
+}
+
+// The same turns as another edition, in which those after `turn` haven't been loaded.
+pub fn Round.stepped_back(self, edition: Edition, turn: Size) -> Round {
+  require turn <= @turns.size
+
+  Round { ..self, edition, kept: turn, loaded: turn, is_from_back: true }
 }
 
 // Whether two rounds differ only in how far they've been loaded.
@@ -154,17 +165,25 @@ pub fn Round.begins_as(self, other: Round, turns: Size) -> Bool {
     }
 }
 
-// Whether this is the same round as `earlier`, with none of its progress undone. Only a higher
-// edition may have other turns, and only after those that were loaded.
+// Whether this is the same round as `earlier`. Only a higher edition may have other turns, and only
+// after those that were loaded. Only one that a back made may undo progress, and it keeps every
+// turn.
 pub fn Round.continues(self, earlier: Round) -> Bool {
+  if @edition > earlier.edition and @is_from_back {
+    return @turns.size == earlier.turns.size and @begins_as(earlier, @turns.size)
+  }
+
   is_amended = @edition > earlier.edition and @begins_as(earlier, earlier.loaded)
   @loaded >= earlier.loaded and (@is_same_plan(earlier) or is_amended)
 }
 
 // Whether this edition came from an amend with that turn and those lifters.
 pub fn Round.came_from_amend(self, turn: Size, listed: [Lifter]) -> Bool {
-  @edition > 0 and turn == @kept and listed == @lifters[@kept..]
+  @edition > 0 and not @is_from_back and turn == @kept and listed == @lifters[@kept..]
 }
+
+// Whether this edition came from a back to that turn.
+pub fn Round.came_from_back(self, turn: Size) -> Bool { @is_from_back and turn == @kept }
 
 // Who lifts at this position in the lifting order, which counts from 0.
 pub fn Round.lifter_at(self, at: Size) -> Lifter {
