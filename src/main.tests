@@ -639,15 +639,16 @@ fn Sent.send_again(self, referee: Referee) {
     }
 }
 
-test "a class can load and amend its turns, despite late datagrams and power failures" {
-  set_time_limit(120s)
-  class = each(kilogram_class, pound_class, crowded_class)
-  var rng = random.new(each(1, 2)), referee = Referee(class.plates, class.stations())
-  var history = List<Sent>(), improved = 0
-  with_gym(class.gym_file(), () => {
-    for number in 1..=3 * class.requests {
+// How often an amend improved a substitute, and how often a back worked or found its plates gone.
+data Tally { improved: Int = 0, stepped_back: Int = 0, plates_gone: Int = 0 }
+
+fn Class.follow_turn_by_turn(self, seed: Int, sends_back: Bool) -> Tally {
+  var rng = random.new(seed), referee = Referee(@plates, @stations())
+  var history = List<Sent>(), tally = Tally {}
+  with_gym(@gym_file(), () => {
+    for number in 1..=3 * @requests {
       station = station_names[rng.below(3)]
-      choice = rng.below(5)
+      choice = rng.below(if sends_back { 7 } else { 5 })
       (request, reply) = match referee.progress(station) {
         some(at) if choice < 2 => {
           turn = rng.below(at.lifters.size + 1)
@@ -660,16 +661,28 @@ test "a class can load and amend its turns, despite late datagrams and power fai
         some(at) if choice < 4 => {
           edition = at.edition + 1 + rng.below(2)
           turn = min(at.loaded + rng.below(2), at.lifters.size)
-          targets = class.lifters_after(edit rng, at, turn)
+          targets = @lifters_after(edit rng, at, turn)
           amend = "amend {station} {at.round} {edition} {turn}{lifter_words(targets)}"
           answer = send(amend)
-          improved += referee.amend(station, edition, turn, targets, answer)
+          tally.improved += referee.amend(station, edition, turn, targets, answer)
           (amend, answer)
         }
+        some(at) if choice > 4 and at.loaded > 0 => {
+          (edition, turn) = (at.edition + 1 + rng.below(2), rng.below(at.loaded))
+          back = "back {station} {at.round} {edition} {turn}"
+          answer = send(back)
+          if not referee.step_back(station, edition, turn, answer) {
+            tally.plates_gone += 1
+            referee.check_show(station, send("show {station}"))
+            continue
+          }
+
+          tally.stepped_back += 1
+          (back, answer)
+        }
         else => {
-          targets = Map.of_pairs(
-            List.filled_by(1 + rng.below(6), i => ("lifter{i}", class.target(edit rng)))
-          )
+          targets =
+            Map.of_pairs(List.filled_by(1 + rng.below(6), i => ("lifter{i}", @target(edit rng))))
           plan = "plan {station} {number}{lifter_words(targets)}"
           answer = send(plan)
           _ = referee.follow(station, number, targets, answer)
@@ -690,7 +703,22 @@ test "a class can load and amend its turns, despite late datagrams and power fai
     }
   })
 
+  tally
+}
+
+test "a class can load and amend its turns, despite late datagrams and power failures" {
+  set_time_limit(120s)
+  class = each(kilogram_class, pound_class, crowded_class)
+  tally = class.follow_turn_by_turn(each(1, 2), sends_back: false)
+
   // Plates were freed that a substitute could use. The crowded class's substitutes are mostly for
   // full bars and odd hundredths, which more plates don't help.
-  if class != crowded_class { expect improved > 0 }
+  if class != crowded_class { expect tally.improved > 0 }
+}
+
+test "a class can step back too, unless its plates have gone" {
+  set_time_limit(120s)
+  class = each(kilogram_class, pound_class, crowded_class)
+  tally = class.follow_turn_by_turn(each(1, 2), sends_back: true)
+  expect tally.stepped_back > 0 and tally.plates_gone > 0
 }

@@ -81,6 +81,27 @@ pub fn Referee.load(edit self, station: Str, turn: Int) {
   @bars[station] = bar
 }
 
+// Returns false if the plates have gone, so that it had to be refused.
+pub fn Referee.step_back(edit self, station: Str, edition: Int, turn: Int, reply: [Text]) -> Bool {
+  before = copy @bar(station)
+  for later in turn..before.plan.size {
+    stack = before.stack_at(later)
+    missing = stack.first_where(
+      plate => 2 * stack.count(it => it == plate) > @free_for(station, plate)
+    ) else continue
+    expect reply.size == 1
+      and reply[0].starts_with("refused {station} {before.round else -1} no-plates ")
+    expect hundredths(field(reply[0], "plate")) == missing
+    return false
+  }
+
+  expect reply[0] == "{before.plan[0].cut_text(" edition=").0} edition={edition}"
+  expect reply[1..] == before.plan[1..]
+  @bars[station] = Bar { ..before, plan: reply, edition, loaded: 0 }
+  @load(station, turn)
+  true
+}
+
 // Where a station has got to. `lifters` has each one's name and target, in lifting order.
 pub data Progress { round: Int, edition: Int, loaded: Int, lifters: List<(Text, Int)> }
 
