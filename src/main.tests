@@ -492,6 +492,56 @@ test "a back is refused while another station holds the plates that the mistaken
   })
 }
 
+test "when a back and an amend ask for the same freed plates at once, only one gets them" {
+  with_two_rounds(() => {
+    _ = send("load a 2 0 2")
+    replies = simulate(only: [], () => send_together(["back a 2 1 1", "amend b 1 1 1 di=50"]))
+    if replies[1] == amended_b {
+      expect replies[0] == ["refused a 2 no-plates plate=10"]
+    } else {
+      expect replies[0] == edition_of_a(1)[..3] and replies[1] == [amended_b[0]] + plan_of_b[1..]
+    }
+  })
+}
+
+test "whatever fails, a back that was answered is kept, and its copies take back no later load" {
+  with_two_rounds(() => {
+    _ = send("load a 2 0 2")
+    replies = simulate(() => send_together(["back a 2 1 0", "load a 2 1 1", "back a 2 1 0"]))
+    power_loss()
+    start([])
+    (stepped_back, shown) = (edition_of_a(1)[..3], send("show a"))
+    if replies.any(reply => reply == stepped_back) {
+      expect shown[..3] == stepped_back and has_free(10, 0)
+    }
+
+    if replies[1] == ["loaded a 2 1 1"] { expect shown == stepped_back + replies[1] }
+  })
+}
+
+test "a back that can't be saved changes nothing, but a repeat of one that was is answered" {
+  with_two_rounds(() => {
+    _ = send("load a 2 0 2")
+    stepped_back = send("back a 2 1 1")
+    set_disk_fault(:full)
+    expect send("back a 2 2 0") == ["retry a 2"]
+    expect send("show a") == stepped_back + ["loaded a 2 1 1"]
+    expect send("back a 2 1 1") == stepped_back
+    set_disk_fault(:ok)
+    expect send("back a 2 2 0") == edition_of_a(2)[..3]
+  })
+}
+
+test "after a refused back, an amend of a higher edition makes its late copies harmless" {
+  with_two_rounds(() => {
+    _ = send("load a 2 0 1")
+    expect send("back a 2 1 1") == ["refused a 2 turns"]
+    expect send("amend a 2 2 1 ann=60") == edition_of_a(2)[..3]
+    expect send("load a 2 2 2") == ["loaded a 2 2 2"]
+    expect send("back a 2 1 1") == ["refused a 2 edition latest=2"]
+  })
+}
+
 // ## A whole class
 
 // A gym with stations a, b and c, and the targets that its class asks for. Weights are in

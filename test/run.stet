@@ -119,18 +119,28 @@ fn plan_round(port: net.Port, round: Int) -> List<Text> {
   plans
 }
 
-// Every station at once replaces all of round 2's turns with round 3's targets, and then loads one.
-// Returns what `show` should give for each.
-fn amend_and_load(port: net.Port) -> List<Text> {
+// Every station at once replaces all of round 2's turns with round 3's targets, loads the last,
+// steps back to the start, and loads the last again. Returns what `show` should give for each.
+fn amend_load_and_step_back(port: net.Port) -> List<Text> {
   possible = possible_weights()
   tasks.map_index(stations, station => {
-    edition = "{long_name(station)} 2 4294967295"
+    edition = "{long_name(station)} 2 4294967294"
     plan = ask(port, "amend {edition} 0 {lifter_words(station, 3)}")
     check_plan(plan, station, 3, possible)
-    loaded = ask(port, "load {edition} {lifters}")
-    if loaded != "loaded {edition} {lifters}\n" { panic("not loaded: {loaded}") }
-    plan + loaded
+    _ = load_last_turn(port, edition)
+
+    last_edition = "{long_name(station)} 2 4294967295"
+    stepped_back = ask(port, "back {last_edition} 0")
+    if stepped_back != plan.replace("=4294967294", "=4294967295") { panic("back changed a turn") }
+    if ask(port, "show {long_name(station)}") != stepped_back { panic("a turn is still loaded") }
+    stepped_back + load_last_turn(port, last_edition)
   })
+}
+
+fn load_last_turn(port: net.Port, edition: Str) -> Text {
+  loaded = ask(port, "load {edition} {lifters}")
+  if loaded != "loaded {edition} {lifters}\n" { panic("not loaded: {loaded}") }
+  loaded
 }
 
 fn main() {
@@ -149,7 +159,7 @@ fn main() {
     if ask(port, "show {long_name(station)}") != plan { panic("show gave another plan") }
   }
 
-  amended = amend_and_load(port)
+  amended = amend_load_and_step_back(port)
   _ = exec.stop(second_run, :kill, 10s)
 
   third_run = start_server(port)
