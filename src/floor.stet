@@ -479,6 +479,38 @@ pub fn Floor.step_back(
   turn: TurnNumber,
   now: Moment,
 ) -> Round fails Refusal {
+  claim never panics
+  claim if fails { self == old self }
+  claim @only_changes(old self, name)
+
+  // The round that's returned is the one that was asked for, and the station holds its plates.
+  claim if succeeds {
+    result.number == number
+      and result.edition == edition
+      and result.is_from_back
+      and result.kept == turn
+      and @round_at(name) == result
+  }
+
+  // A repeat changes nothing, whatever has been loaded since. Anything else needs a higher edition
+  // of the current round, an earlier turn, and the plates from that turn on.
+  claim match (old self).round_at(name) {
+    some(current) if number == current.number and edition == current.edition =>
+      self == old self and succeeds == (current.is_from_back and turn == current.kept)
+    some(current) if number == current.number and edition > current.edition =>
+      succeeds == (turn < current.loaded and (old self).can_load_from(name, current, turn))
+    else => fails
+  }
+
+  // Every turn stays as it was, and this one becomes the furthest loaded.
+  claim if succeeds and (old self).round_at(name) is some(current) and edition > current.edition {
+    result.bar == current.bar
+      and result.start == current.start
+      and result.lifters == current.lifters
+      and result.turns == current.turns
+      and result.loaded == turn
+  }
+
   at = @find(name)
   current = @stations[at].current_round(number, now)
   if edition < current.edition { fail :edition(current.edition) }
@@ -499,7 +531,13 @@ pub fn Floor.step_back(
   round
 }
 
+spec fn Floor.can_load_from(self, name: Name, round: Round, turn: Size) -> Bool {
+  every turns in turn..=round.turns.size { @can_load(name, round.stack_after(turns)) }
+}
+
 fn refuse_missing_plates(stack: Stack, free: [Pairs]) fails Refusal {
+  claim succeeds == loadings.can_supply(free, stack)
+
   for plate in stack {
     needed = stacks.count(stack, plate)
     if not free.any(pairs => pairs.weight == plate and needed <= pairs.count) {
