@@ -1,13 +1,13 @@
 # Plates for the Next Set
 
-A UDP server that tells a barbell class which plates to load. Each station's display sends its lifters' targets for a round. It gets back a lifting order, and what to remove and add for each turn, using only plates that no other station holds. It can then report each turn as it's loaded, which frees plates for the others, and amend the turns to come.
+A UDP server that tells a barbell class which plates to load. Each station's display sends its lifters' targets for a round. It gets back a lifting order, and what to remove and add for each turn, using only plates that no other station holds. It can then report each turn as it's loaded, which frees plates for the others, amend the turns to come, and step back after a load sent by mistake.
 
 ## Running it
 
     stet build
     tmp/main --listen 127.0.0.1:9000 --gym gym.json
 
-[gym.json](gym.json) is a sample. It lists each weight of plate with how many single plates the gym owns, and each station with the weight of its empty bar and collars. Use kilograms or pounds, but the same throughout. The stations' rounds are saved in `data/`, or in the folder that `--data` names, so a restart doesn't interrupt a class. Data from before `load` and `amend` were added still opens, but that older server won't start on data that has loaded turns or editions.
+[gym.json](gym.json) is a sample. It lists each weight of plate with how many single plates the gym owns, and each station with the weight of its empty bar and collars. Use kilograms or pounds, but the same throughout. The stations' rounds are saved in `data/`, or in the folder that `--data` names, so a restart doesn't interrupt a class. An older server's data still opens. But a server from before `load`, `amend` or `back` was added won't start on data in which that request has been used.
 
 For real displays, listen on the gym's own network. There's no sign-in, so anyone on that network can act for any station. Only loopback, private and link-local addresses are answered.
 
@@ -48,6 +48,7 @@ A request is one datagram of UTF-8 words, and its reply is one datagram of lines
 | `plan STATION ROUND NAME=WEIGHT ...` | `round`, and then a `turn` for each lifter, in lifting order |
 | `load STATION ROUND EDITION TURN`, once that turn's stack is on the bar | `loaded` and the same four values |
 | `amend STATION ROUND EDITION TURN NAME=WEIGHT ...`, once that turn's stack is on the bar | The whole round, as for `plan`, with ` edition=N` ending its first line |
+| `back STATION ROUND EDITION TURN`, if the stack on the bar is really that earlier turn's | The whole round, as for `amend` |
 | `clear STATION ROUND`, once the bar has been stripped | `cleared STATION ROUND`. Its plates are now free |
 | `show STATION` | The current edition of the station's plan, or `idle STATION`. Once a turn is loaded, a last line gives the furthest, as `loaded STATION ROUND EDITION TURN` |
 | `stock` | `inventory`, then `plate WEIGHT owned=N free=N` for each weight, and `busy STATION ROUND` for each station that has a plan |
@@ -60,9 +61,15 @@ A station holds every plate that appears in its plan, until it asks for a higher
 
 An `amend` says the same of its TURN, and replaces all later turns with the lifters listed, or with none. The turns up to TURN stay as they were. The rest are planned from TURN's stack, with the plates that other stations don't hold now, so listing the same targets can improve a substitute. EDITION has to be higher than the round's, and may skip. An exact repeat gets the same reply and changes nothing, even after a later `load`.
 
+A `back` makes TURN the furthest loaded, and the round becomes edition EDITION with the same turns. TURN may be any before the present furthest, even 0 or one that an `amend` kept. The later turns count as never loaded, so they can be loaded or amended again. EDITION and repeats work as for `amend`.
+
+The station then holds the plates from TURN on again. The mistaken `load` freed some of them, even if they never left the bar. If another station holds them by now, or the gym's file has dropped them, the `back` is refused with `no-plates`. Send a new one once they're free, or give them up and go on from the furthest loaded turn.
+
 The next round starts from the last turn's stack. So ask for it only once that's on the bar, and to end a round early, first `amend` it with no lifters. Round numbers have to go up, and may skip. Two minutes after the last `clear` that was answered `cleared`, even a repeat, they can start again from any number.
 
-**If there's no reply, send the same request again.** Wait for its reply before you send the station's next `plan`, `amend` or `clear`, or the server may be wrong about what's on the bar. Leave the bar as it is while an `amend` is unanswered, and give each new one a higher EDITION than any you've sent in that round, even one that was refused. A copy that's under a minute late does no harm, apart from the two rare cases [between classes](#between-classes). Ignore a reply that names another round or an earlier edition.
+**If there's no reply, send the same request again.** Wait for its reply before you send the station's next `plan`, `amend`, `back` or `clear`, or the server may be wrong about what's on the bar. Leave the bar as it is while an `amend` or a `back` is unanswered, and give each new one a higher EDITION than any you've sent in that round, even one that was refused. A copy that's under a minute late does no harm, apart from a refused `back`'s, and the two rare cases [between classes](#between-classes). Ignore a reply that names another round or an earlier edition.
+
+**Until a `back` has worked, the server can't tell a late copy from a new request,** so one could take back a turn that you load in between. Send no `load` while a `back` is unanswered. If it's refused with `turns` or `no-plates`, move to a higher edition before your next `load`, either by a `back` that works or by an `amend` at the furthest loaded turn that lists the lifters still to come.
 
 These are the other replies. A refusal changes nothing, and gives the first reason that fits.
 
@@ -70,13 +77,14 @@ These are the other replies. A refusal changes nothing, and gives the first reas
 |-|-|
 | `refused STATION ROUND unknown-station` | It isn't in the gym's file. For `show`, ROUND is `-` |
 | `refused STATION ROUND stale latest=N` | The station has reached round N, or has just been cleared after it |
-| `refused STATION ROUND no-plan` | A `load` or an `amend` names a round that the station isn't on |
-| `refused STATION ROUND edition latest=N` | The round is on edition N. This is a `load` of another edition, an `amend` of a lower one, or a `plan` for a round that's been amended |
-| `refused STATION ROUND changed` | That round already has a plan, for different lifters or targets, or for the same ones sent in another order. Or an `amend` of the current edition isn't an exact repeat of the one that made it |
+| `refused STATION ROUND no-plan` | A `load`, an `amend` or a `back` names a round that the station isn't on |
+| `refused STATION ROUND edition latest=N` | The round is on edition N. This is a `load` of another edition, an `amend` or a `back` of a lower one, or a `plan` for a round that's past edition 0 |
+| `refused STATION ROUND changed` | That round already has a plan, for different lifters or targets, or for the same ones sent in another order. Or an `amend` or a `back` of the current edition isn't an exact repeat of the request that made it |
 | `refused STATION ROUND behind loaded=N` | An `amend`'s TURN is before turn N, which has been loaded |
-| `refused STATION ROUND turns` | TURN is past the last turn, or the round wouldn't have 1 to 8 turns |
+| `refused STATION ROUND turns` | TURN is past the last turn, the round wouldn't have 1 to 8 turns, or a `back`'s TURN isn't before the furthest loaded |
 | `refused STATION ROUND already-lifted lifter=NAME` | An `amend` lists a lifter who has a turn up to TURN |
 | `refused STATION ROUND under-bar lifter=NAME bar=WEIGHT` | The empty bar is heavier than that lifter's target |
+| `refused STATION ROUND no-plates plate=WEIGHT` | A `back` needs more plates of that weight than the other stations have left free |
 | `retry STATION ROUND` | The server couldn't be sure that it saved the change. Send it again |
 | `malformed MESSAGE` | The message says what was expected |
 
@@ -87,7 +95,7 @@ A gym can have 16 weights of plate and 64 stations, a round 8 lifters, and a bar
 ### Between classes
 
 A request doesn't name its class, so only the two minutes after a `clear` tell one class's round 1 from another's. That leaves two ways for a late datagram to do harm:
-- A request that's refused as stale just before they end can have a copy that arrives just after, and is carried out. If the display has given that request up, a `plan` leaves the server believing in plates that were never loaded, a `load` or an `amend` can free plates that the next class's round needs, and a `clear` can end that round.
+- A request that's refused as stale just before they end can have a copy that arrives just after, and is carried out. If the display has given that request up, a `plan` leaves the server believing in plates that were never loaded, a `load` or an `amend` can free plates that the next class's round needs, a `back` can take back its turns, and a `clear` can end that round.
 - They go by the server's date, so setting it forward cuts them short. Setting it back makes them longer, until the `clear` is sent again.
 
 ## How sure each rule is
@@ -100,26 +108,29 @@ A request doesn't name its class, so only the two minutes after a `clear` tell o
 - Each lifter has exactly one turn, at their exact target or else at a lighter weight that's marked as a substitute.
 - When a turn is planned, by a `plan` or an `amend`, no stack that fits on a bar, made of plates that the other stations don't hold, comes nearer to a lifter's target without going over. So a target that can be made always is.
 - A turn takes plates off from the outside only, leaves on all that could stay, and ends with its stated stack. It starts from the turn before, from the last turn of the station's previous round, or from an empty bar if the station was idle or cleared.
-- While a station is on a round, asking for it again gives the same plan, or is refused once the round has been amended. An earlier `plan` or `clear` is refused. A refusal changes nothing, and no request changes another station's round.
-- A `load` works for just the turns of the station's current round and edition. It leaves the plan as it was, and the furthest loaded turn never goes back.
-- An `amend` keeps the turns up to its TURN, which include all that have been loaded. Nobody who has one of those gets a second, and nobody whose target is the same gets less than in the edition that it replaces.
+- While a station is on a round, asking for it again gives the same plan, or is refused once the round is past edition 0. An earlier `plan` or `clear` is refused. A refusal changes nothing, and no request changes another station's round.
+- A `load` works for just the turns of the station's current round and edition. It leaves the plan as it was, and never moves the furthest loaded turn back.
+- An `amend` keeps the turns up to its TURN, which include all up to the furthest loaded. Nobody who has one of those gets a second, and nobody whose target is the same gets less than in the edition that it replaces.
 - An `amend` of a lower edition or another round is refused, and one of the current edition changes nothing. One of a higher edition is refused only for `behind`, `turns`, `already-lifted` or `under-bar`, and never for lack of plates.
+- A `back` of a higher edition of the current round works just when its TURN is before the furthest loaded, and the plates that other stations don't hold can make each stack from there on. It keeps every turn, and makes TURN the furthest loaded.
+- A `back` of a lower edition or another round is refused, and one of the current edition changes nothing. So once a `back` has worked, no copy of it takes back a turn that's loaded later in that round.
 - For two minutes after a `clear`, a `plan` for that round or an earlier one is refused, and a repeat of the `clear` works and only starts the two minutes again.
 - A known station's new round is refused only for a target that's under its bar. Planning or amending always ends with a plan or a refusal. The server still checks each plan's turns and plates as it runs, but those checks can't fail.
 - Taking up the gym's file at a start keeps each round that's under way, or else fails and changes nothing. The same file as before is always accepted, and changes nothing.
-- No change that's saved ends a round, except by clearing its station at that round or a later one, or by going on to a later round from the same plates. Within a round, none goes back to an earlier turn or edition, or changes a turn that's been loaded. That's also checked at each save.
-- Reading a request, loading a turn, clearing a station and writing a reply's text never panic.
+- No change that's saved ends a round, except by clearing its station at that round or a later one, or by going on to a later round from the same plates. Within a round, none goes back to an earlier edition, or changes a turn up to the furthest loaded. None goes back to an earlier turn, except in a higher edition that a `back` made, with the same turns. That's also checked at each save.
+- Reading a request, loading a turn, stepping back, clearing a station and writing a reply's text never panic.
 - A request is carried out or answered only after its sender's address has been checked. Which addresses pass is only tested.
 
 **Where the proofs stop:**
 - They begin with a request that has been read, and end with the weights and plates of each turn. They don't cover what the words of a request or a reply mean.
+- They take a station's word for what's on its bar. After a mistaken `load`, the plates of earlier turns count as free until a `back` works.
 - They take the server's clock as right, and take it that the store gives back what was saved.
 - They don't limit time or memory, and they take it that the stack has room for the planner's one recursion, which has a level for each kind of plate.
 
 **Only tested:**
-- The text of the replies. A referee that calls none of the server's code follows whole classes, in kilograms, in pounds, and with 16 kinds of plate on full bars. It checks every plan and amend, and sets `stock` and `show` beside its own count after each request, with late copies and power failures in between. [test/run.stet](test/run.stet) follows the built server's plans for the largest gym.
-- Which reason a `load` or an `amend` is refused for.
+- The text of the replies. A referee that calls none of the server's code follows whole classes, in kilograms, in pounds, and with 16 kinds of plate on full bars. It checks every plan, amend and back, and sets `stock` and `show` beside its own count after each request, with late copies and power failures in between. [test/run.stet](test/run.stet) follows the built server's plans for the largest gym.
+- Which reason a `load`, an `amend` or a `back` is refused for, and which plate `no-plates` names.
 - That a late `plan` or `clear` changes no round when classes count from 1 again. A display in the test resends each request until it works, and each datagram is lost or takes under a minute.
 - That changes are few. The search is bounded, so it can miss the best plan. Against an exhaustive search of the stacks that NOTES.md allows, at least 95% of the test's rounds have the fewest moves, and none is more than three over. That test uses small kilogram gyms.
 - Reading requests and the gym's file, and that a changed file is accepted if it leaves what's in use.
-- That a plan, a load or an amend is saved before any reply shows it, and survives crashes, power failures and a full disk.
+- That a plan, a load, an amend or a back is saved before any reply shows it, and survives crashes, power failures and a full disk.
