@@ -90,7 +90,7 @@ These are the other replies. A refusal changes nothing, and gives the first reas
 
 A datagram gets no reply if it doesn't begin with a command, or is over 1,024 bytes. A reply always fits in 8 KB.
 
-A gym can have 16 weights of plate and 64 stations, a round 8 lifters, and a bar 24 plates at each end. A weight is at most 2000, with two decimal places, and a name is at most 32 bytes. The hardest rounds that we found within those limits take under 100 ms to plan and save.
+A gym can have 16 weights of plate and 64 stations, a round 8 lifters, and a bar 24 plates at each end. A weight is at most 2000, with two decimal places, and a name is at most 32 bytes. The hardest rounds that we found within those limits take about 150 ms to plan and save.
 
 ### Between classes
 
