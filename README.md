@@ -103,29 +103,41 @@ A request doesn't name its class, so only the two minutes after a `clear` tell o
 **Both ends of a bar match,** because one list of plates stands for both.
 
 **Proved,** for every gym and request within the limits above:
-- A turn's stated weight is exactly the bar plus two of each plate in its stack.
-- Wherever each station has got to in its round, from its furthest loaded turn on, the gym owns enough plates for all the bars at once. A station holds no more of a plate than one of those stacks has.
-- Each lifter has exactly one turn, at their exact target or else at a lighter weight that's marked as a substitute.
-- When a turn is planned, by a `plan` or an `amend`, no stack that fits on a bar, made of plates that the other stations don't hold, comes nearer to a lifter's target without going over. So a target that can be made always is.
-- A turn takes plates off from the outside only, leaves on all that could stay, and ends with its stated stack. It starts from the turn before, from the last turn of the station's previous round, or from an empty bar if the station was idle or cleared.
-- While a station is on a round, asking for it again gives the same plan, or is refused once the round is past edition 0. An earlier `plan` or `clear` is refused. A refusal changes nothing, and no request changes another station's round.
-- A `load` works for just the turns of the station's current round and edition. It leaves the plan as it was, and never moves the furthest loaded turn back.
-- An `amend` keeps the turns up to its TURN, which include all up to the furthest loaded. Nobody who has one of those gets a second, and nobody whose target is the same gets less than in the edition that it replaces.
-- An `amend` of a lower edition or another round is refused, and one of the current edition changes nothing. One of a higher edition is refused only for `behind`, `turns`, `already-lifted` or `under-bar`, and never for lack of plates.
-- A `back` of a higher edition of the current round works just when its TURN is before the furthest loaded, and the plates that other stations don't hold can make each stack from there on. It keeps every turn, and makes TURN the furthest loaded.
-- A `back` of a lower edition or another round is refused, and one of the current edition changes nothing. So once a `back` has worked, no copy of it takes back a turn that's loaded later in that round.
-- For two minutes after a `clear`, a `plan` for that round or an earlier one is refused, and a repeat of the `clear` works and only starts the two minutes again.
-- A known station's new round is refused only for a target that's under its bar. Planning or amending always ends with a plan or a refusal. The server still checks each plan's turns and plates as it runs, but those checks can't fail.
-- Taking up the gym's file at a start keeps each round that's under way, or else fails and changes nothing. The same file as before is always accepted, and changes nothing.
-- No change that's saved ends a round, except by clearing its station at that round or a later one, or by going on to a later round from the same plates. Within a round, none goes back to an earlier edition, or changes a turn up to the furthest loaded. None goes back to an earlier turn, except in a higher edition that a `back` made, with the same turns. That's also checked at each save.
-- Reading a request, loading a turn, stepping back, clearing a station and writing a reply's text never panic.
+
+Weights and plates
+- A turn's weight is exactly the bar plus two of each plate in its stack.
+- Each lifter in a plan has exactly one turn. It's at their exact target, or else it's lighter and is marked as a substitute.
+- A `plan` or an `amend` gives each lifter that it lists the heaviest weight that isn't over their target, from the plates that other stations don't hold, with up to 24 at each end. So a target that can be made always is.
+- The gym owns enough plates for all the bars at once, whether each station is at its furthest loaded turn or at any later one. A station holds no more plates than those turns need.
+- A turn takes plates off from the outside only, leaves on all that could stay, and ends with its stated stack.
+- Each turn starts from the one before. A round starts from the last turn of the station's previous round, or from an empty bar if the station was idle or cleared.
+
+Requests
+- A refusal changes nothing, and a request changes only the station that it names.
+- A known station's new round is refused only for a target that's under its bar.
+- While a station is on a round, a repeat of its `plan` gets the same plan, or is refused once the round is past edition 0. A `plan` or a `clear` for an earlier round is refused.
+- A `load` works for any turn of the station's current round and edition, and for nothing else. It leaves the plan as it was, and never moves the furthest loaded turn back.
+- An `amend` or a `back` of a lower edition or another round is refused, and one of the current edition changes nothing. So once a `back` has worked, no copy of it takes back a turn that's loaded later in that round.
+- An `amend` keeps the turns up to its TURN, and never replaces one that's loaded. Nobody who has a kept turn gets a second. Nobody whose target is the same gets less than in the edition that it replaces.
+- An `amend` of a higher edition is refused only in the cases given above for `behind`, `turns`, `already-lifted` and `under-bar`, and never for lack of plates.
+- A `back` of a higher edition works if its TURN is before the furthest loaded, and the plates that other stations don't hold can make each stack from there on. Otherwise it's refused. It keeps every turn, and makes TURN the furthest loaded.
+- For two minutes after a `clear`, a `plan` for that round or an earlier one is refused. Unless the station has gone on to a later round, a repeat of the `clear` works, and only starts the two minutes again.
+
+What's saved
+- A round ends only when its station is cleared at that round or a later one, or goes on to a later round.
+- A round never returns to an earlier edition, and no turn up to the furthest loaded is changed. Only a `back` moves it to an earlier turn.
+- Reading the gym's file at startup keeps each round that's under way, or else fails and changes nothing. The same file as before is always accepted, and changes nothing.
+
+The server
+- Planning and amending always end with a plan or a refusal. Reading a request, loading a turn, stepping back, clearing a station and writing a reply's text never panic.
 - A request is carried out or answered only after its sender's address has been checked. Which addresses pass is only tested.
 
 **Where the proofs stop:**
-- They begin with a request that has been read, and end with the weights and plates of each turn. They don't cover what the words of a request or a reply mean.
-- They take a station's word for what's on its bar. After a mistaken `load`, the plates of earlier turns count as free until a `back` works.
-- They take the server's clock as right, and take it that the store gives back what was saved.
-- They don't limit time or memory, and they take it that the stack has room for the planner's one recursion, which has a level for each kind of plate.
+- They cover the rules, and not the code between the rules and the datagrams. Reading a request's words, passing its values to the right rule and writing the answer as text are only tested. That includes the printed weights, the word `SUBSTITUTE` and the counts in `stock`.
+- They take a station's word for what's on its bar, so a mistake there can give away plates that are still on it. After a mistaken `load`, the plates that only earlier turns need count as free until a `back` works, and a refused `back` keeps none of them. A `plan` sent before the last turn is on the bar starts from the wrong stack, and can't be taken back.
+- They don't rule out harm from a late copy of a `back` that hasn't worked yet, or from a late datagram [between classes](#between-classes).
+- They assume that the server's clock is right, and that the disk gives back what was saved.
+- They don't limit time or memory, and they assume that the planner has room for its calls, which nest once for each kind of plate.
 
 **Only tested:**
 - The text of the replies. A referee that calls none of the server's code follows whole classes, in kilograms, in pounds, and with 16 kinds of plate on full bars. It checks every plan, amend and back, and sets `stock` and `show` beside its own count after each request, with late copies and power failures in between. [test/run.stet](test/run.stet) follows the built server's plans for the largest gym.
