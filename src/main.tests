@@ -389,6 +389,14 @@ test "a load and an amend that race can't both work if they disagree about a tur
   })
 }
 
+test "a late load's refusal can't be taken for the answer to an amend" {
+  with_two_rounds(() => {
+    _ = send("load a 2 0 1")
+    _ = send("amend a 2 1 1 ann=20")  // This works, but its reply is lost.
+    expect send("load a 2 0 1") == ["refused a 2 edition latest=1", "request load a 2 0 1"]
+  })
+}
+
 test "whatever fails, a load or an amend that was answered is kept" {
   with_two_rounds(() => {
     replies = simulate(() => send_together(["load a 2 0 2", "amend b 1 1 1 di=50"]))
