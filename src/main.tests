@@ -550,6 +550,46 @@ test "after a refused back, an amend of a higher edition makes its late copies h
   })
 }
 
+// ## Whose refusal it is
+
+// The words of any request about a round near this one. Some numbers have zeros to spare.
+fn draw_request(edit rng: random.Rng, round: Int) -> List<Text> {
+  commands = [("show", 0), ("clear", 1), ("plan", 1), ("load", 3), ("amend", 3), ("back", 3)]
+  (command, numbers) = commands[if rng.below(8) == 0 { rng.below(2) } else { 2 + rng.below(4) }]
+  var words: List<Text> = [command, if rng.below(8) == 0 { "z" } else { "a" }]
+  for number in [round + rng.below(5) / 4, rng.below(4), rng.below(4)][..numbers] {
+    words.push(number.zero_pad(1 + rng.below(2)))
+  }
+
+  if command is "plan" | "amend" {
+    for name in ["ann", "Zoë"][..1 + rng.below(2)] {
+      words.push("{name}={["10.0", "20", "60.00", "080"][rng.below(4)]}")
+    }
+  }
+
+  words
+}
+
+test "every refusal ends with its request's own words, and no other reply does" {
+  var rng = random.new(1), reasons = Set<Text>()
+  blanks = [" ", "  ", "\t", "\r\n"]
+  with_gym(one_pair_each, () => {
+    for step in 0..600 {
+      words = draw_request(edit rng, step / 20)
+      reply = send(words.map(word => blanks[rng.below(4)] + word).join("") + blanks[rng.below(4)])
+      if reply[0].words().list()[..] is ["refused", _, _, reason, ..] {
+        expect reply[1..] == ["request {words.join(" ")}"]
+        _ = reasons.add(reason)
+      } else {
+        expect reply.all(line => not line.starts_with("request"))
+      }
+    }
+  })
+
+  expect reasons.keys().sorted().join(" ")
+    == "already-lifted behind changed edition no-plan stale turns under-bar unknown-station"
+}
+
 // ## A whole class
 
 // A gym with stations a, b and c, and the targets that its class asks for. Weights are in
