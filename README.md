@@ -67,11 +67,11 @@ The station then holds the plates from TURN on again. The mistaken `load` freed 
 
 The next round starts from the last turn's stack. So ask for it only once that's on the bar, and to end a round early, first `amend` it with no lifters. Round numbers have to go up, and may skip. Two minutes after the last `clear` that was answered `cleared`, even a repeat, they can start again from any number.
 
-**If there's no reply, send the same request again.** Wait for its reply before you send the station's next `plan`, `amend`, `back` or `clear`, or the server may be wrong about what's on the bar. Leave the bar as it is while an `amend` or a `back` is unanswered, and give each new one a higher EDITION than any you've sent in that round, even one that was refused. A copy that's under a minute late does no harm, apart from a refused `back`'s, and the two rare cases [between classes](#between-classes). Ignore a reply that names another round or an earlier edition.
+**If there's no reply, send the same request again.** Wait for its reply before you send the station's next `plan`, `amend`, `back` or `clear`, or the server may be wrong about what's on the bar. Leave the bar as it is while an `amend` or a `back` is unanswered, and give each new one a higher EDITION than any you've sent in that round, even one that was refused. A copy that's under a minute late does no harm, apart from a refused `back`'s, and the two rare cases [between classes](#between-classes). Ignore a reply that names another round or an earlier edition, and a refusal of any request but the one that you're waiting on.
 
 **Until a `back` has worked, the server can't tell a late copy from a new request,** so one could take back a turn that you load in between. Send no `load` while a `back` is unanswered. If it's refused with `turns` or `no-plates`, move to a higher edition before your next `load`, either by a `back` that works or by an `amend` at the furthest loaded turn that lists the lifters still to come.
 
-These are the other replies. A refusal changes nothing, and gives the first reason that fits.
+These are the other replies. A refusal changes nothing, and gives the first reason that fits. Its second line is `request` and then the request's words as they were sent, with one space between them.
 
 | Reply | Meaning |
 |-|-|

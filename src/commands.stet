@@ -12,37 +12,42 @@ import ./state { database }
 pub fn respond(datagram: [u8]) -> Text? {
   request = requests.parse(datagram) catch reason { return replies.malformed(reason) }
   match try request {
-    :plan(station, number, lifters) => change(station, number, (floor, now) => {
+    :plan(station, number, lifters) => change(datagram, station, number, (floor, now) => {
       replies.round(station, floor.plan(station, number, lifters, now))
     })
-    :load(station, number, edition, turn) => change(station, number, (floor, now) => {
+    :load(station, number, edition, turn) => change(datagram, station, number, (floor, now) => {
       floor.load(station, number, edition, turn, now)
       replies.loaded(station, number, edition, turn)
     })
-    :amend(station, number, edition, turn, lifters) => change(station, number, (floor, now) => {
-      replies.round(station, floor.amend(station, number, edition, turn, lifters, now))
-    })
-    :back(station, number, edition, turn) => change(station, number, (floor, now) => {
+    :amend(station, number, edition, turn, lifters) => {
+      change(datagram, station, number, (floor, now) => {
+        replies.round(station, floor.amend(station, number, edition, turn, lifters, now))
+      })
+    }
+    :back(station, number, edition, turn) => change(datagram, station, number, (floor, now) => {
       replies.round(station, floor.step_back(station, number, edition, turn, now))
     })
-    :clear(station, number) => change(station, number, (floor, now) => {
+    :clear(station, number) => change(datagram, station, number, (floor, now) => {
       floor.clear(station, number, now)
       replies.cleared(station, number)
     })
-    :show(station) => replies.show(database.state().floor, station)
+    :show(station) => replies.show(database.state().floor, station) catch refusal {
+      replies.refused(datagram, station, none, refusal)
+    }
     :stock => replies.stock(database.state().floor)
   }
 }
 
 // Returns `apply`'s reply once its edits are on disk. If it fails or panics, they're discarded.
 fn change(
+  datagram: [u8],
   station: Name,
   number: RoundNumber,
   apply: pure fn(edit Floor, Moment) -> Text fails Refusal uses nothing,
 ) -> Text {
   database.change(rules.no_caller(), (state, tx) => apply(edit state.floor, tx.now)) catch e {
     match e {
-      Refusal(refusal) => replies.refused(station, number, refusal)
+      Refusal(refusal) => replies.refused(datagram, station, number, refusal)
       error.Error(failure) => {
         // It may have been saved all the same, but sending it again is safe either way.
         Log.line("can't save a change: {failure}")

@@ -34,6 +34,11 @@ fn send(request: Str, display: Str = "display") -> List<Text> {
   write_bytes(display, request, 5s).bytes().utf8_lossy().lines().map(line => Text(line))
 }
 
+// Both lines of a refusal. `why` is what follows the word "refused".
+fn refusal(request: Str, why: Str) -> List<Text> { ["refused {why}", "request {request}"] }
+
+fn expect_refused(request: Str, why: Str) { expect send(request) == refusal(request, why) }
+
 test "a station is told who lifts when, and what to change for each turn" {
   with_server(() => {
     expect send("plan a 1 ann=100 bo=60 cy=107.5") == [
@@ -65,10 +70,10 @@ test "the stock shows which plates are free, and which stations hold the rest" {
 test "a refusal names its request and says why" {
   with_server(() => {
     _ = send("plan a 2 ann=60")
-    expect send("plan z 1 ann=60") == ["refused z 1 unknown-station"]
-    expect send("plan a 1 ann=60") == ["refused a 1 stale latest=2"]
-    expect send("plan a 2 ann=65") == ["refused a 2 changed"]
-    expect send("plan a 3 ann=60 bo=15") == ["refused a 3 under-bar lifter=bo bar=20"]
+    expect_refused("plan z 1 ann=60", "z 1 unknown-station")
+    expect_refused("plan a 1 ann=60", "a 1 stale latest=2")
+    expect_refused("plan a 2 ann=65", "a 2 changed")
+    expect_refused("plan a 3 ann=60 bo=15", "a 3 under-bar lifter=bo bar=20")
   })
 }
 
@@ -77,7 +82,7 @@ test "a display that has restarted can ask what its station is doing" {
     expect send("show a") == ["idle a"]
     plan = send("plan a 3 ann=60")
     expect send("show a") == plan
-    expect send("show z") == ["refused z - unknown-station"]
+    expect_refused("show z", "z - unknown-station")
   })
 }
 
@@ -85,7 +90,7 @@ test "a class ends with a clear, and a later one starts again at round 1" {
   with_server(() => {
     (stock, plan) = (send("stock"), send("plan a 1 ann=60"))
     for _ in 0..2 { expect send("clear a 1") == ["cleared a 1"] }
-    expect send("plan a 1 ann=60") == ["refused a 1 stale latest=1"]
+    expect_refused("plan a 1 ann=60", "a 1 stale latest=1")
     expect send("stock") == stock and send("show a") == ["idle a"]
     wait(2m)
     expect send("plan a 1 ann=60") == plan
@@ -138,7 +143,7 @@ test "a power failure doesn't let a late plan take plates for a station that was
     expect send("clear a 1") == ["cleared a 1"]
     power_loss()
     start([])
-    expect ask_for_everything("a") == ["refused a 1 stale latest=1"]
+    expect ask_for_everything("a") == refusal("plan a 1 ann=125", "a 1 stale latest=1")
     expect got_everything(ask_for_everything("b"))
   })
 }
@@ -322,20 +327,22 @@ test "two stations follow and amend their rounds, through late requests and a re
     expect send("show a") == plan_of_a + ["loaded a 2 0 2"]
 
     stock = send("stock")
-    for (request, reply) in [
-      ("load a 1 0 1", "refused a 1 stale latest=2"),
-      ("load b 2 0 1", "refused b 2 no-plan"),
-      ("load b 1 0 2", "refused b 1 edition latest=1"),
-      ("plan b 1 cy=30 di=50", "refused b 1 edition latest=1"),
-      ("amend b 1 1 1 di=40", "refused b 1 changed"),
-      ("amend b 1 2 0 di=40", "refused b 1 behind loaded=1"),
-      ("load b 1 1 3", "refused b 1 turns"),
-      ("amend b 1 2 2 ed=15 di=40", "refused b 1 already-lifted lifter=di"),
-      ("amend b 1 2 2 ed=15", "refused b 1 under-bar lifter=ed bar=20"),
-      ("load b 1 1", "malformed expected: load STATION ROUND EDITION TURN"),
+    for (request, why) in [
+      ("load a 1 0 1", "a 1 stale latest=2"),
+      ("load b 2 0 1", "b 2 no-plan"),
+      ("load b 1 0 2", "b 1 edition latest=1"),
+      ("plan b 1 cy=30 di=50", "b 1 edition latest=1"),
+      ("amend b 1 1 1 di=40", "b 1 changed"),
+      ("amend b 1 2 0 di=40", "b 1 behind loaded=1"),
+      ("load b 1 1 3", "b 1 turns"),
+      ("amend b 1 2 2 ed=15 di=40", "b 1 already-lifted lifter=di"),
+      ("amend b 1 2 2 ed=15", "b 1 under-bar lifter=ed bar=20"),
     ] {
-      expect send(request) == [Text(reply)] and send("stock") == stock
+      expect send(request) == refusal(request, why) and send("stock") == stock
     }
+
+    expect send("load b 1 1") == ["malformed expected: load STATION ROUND EDITION TURN"]
+    expect send("stock") == stock
 
     power_loss()
     start([])
@@ -354,10 +361,10 @@ test "two stations follow and amend their rounds, through late requests and a re
 
     expect send("plan b 2 cy=20")
       == ["round b 2 bar=20 start=5", "turn cy target=20 weight=20 exact remove=5 add=- stack=-"]
-    expect send("amend b 2 1 0") == ["refused b 2 turns"]
+    expect_refused("amend b 2 1 0", "b 2 turns")
     expect send("load b 2 0 1") == ["loaded b 2 0 1"] and has_free(5, 2)
     expect send("clear b 2") == ["cleared b 2"]
-    expect send("load b 2 0 1") == ["refused b 2 stale latest=2"]
+    expect_refused("load b 2 0 1", "b 2 stale latest=2")
   })
 }
 
@@ -380,10 +387,10 @@ test "a load and an amend that race can't both work if they disagree about a tur
   with_two_rounds(() => {
     replies = simulate(only: [], () => send_together(["load a 2 0 2", "amend a 2 1 1 ann=40"]))
     if replies[0] == ["loaded a 2 0 2"] {
-      expect replies[1] == ["refused a 2 behind loaded=2"]
+      expect replies[1] == refusal("amend a 2 1 1 ann=40", "a 2 behind loaded=2")
       expect send("show a") == plan_of_a + replies[0]
     } else {
-      expect replies[0] == ["refused a 2 edition latest=1"]
+      expect replies[0] == refusal("load a 2 0 2", "a 2 edition latest=1")
       expect send("show a") == replies[1] + ["loaded a 2 1 1"]
     }
   })
@@ -443,26 +450,29 @@ test "two stations step back, through late requests and a restart" {
     for _ in 0..2 { expect send("back a 2 2 1") == edition_of_a(2) }
     expect send("show a") == edition_of_a(2) + ["loaded a 2 2 1"]
 
-    expect send("load a 2 1 3") == ["refused a 2 edition latest=2"]
+    expect_refused("load a 2 1 3", "a 2 edition latest=2")
     expect send("load a 2 2 2") == ["loaded a 2 2 2"]
     expect send("back a 2 2 1") == edition_of_a(2)
     shown = send("show a")
     expect shown == edition_of_a(2) + ["loaded a 2 2 2"]
 
     stock = send("stock")
-    for (request, reply) in [
-      ("back z 2 3 0", "refused z 2 unknown-station"),
-      ("back a 1 3 0", "refused a 1 stale latest=2"),
-      ("back a 3 3 0", "refused a 3 no-plan"),
-      ("back a 2 1 0", "refused a 2 edition latest=2"),
-      ("back a 2 2 0", "refused a 2 changed"),
-      ("amend a 2 2 1 ann=60 ed=80", "refused a 2 changed"),
-      ("back a 2 3 2", "refused a 2 turns"),
-      ("back a 2 3 3", "refused a 2 turns"),
-      ("back a 2 3", "malformed expected: back STATION ROUND EDITION TURN"),
+    for (request, why) in [
+      ("back z 2 3 0", "z 2 unknown-station"),
+      ("back a 1 3 0", "a 1 stale latest=2"),
+      ("back a 3 3 0", "a 3 no-plan"),
+      ("back a 2 1 0", "a 2 edition latest=2"),
+      ("back a 2 2 0", "a 2 changed"),
+      ("amend a 2 2 1 ann=60 ed=80", "a 2 changed"),
+      ("back a 2 3 2", "a 2 turns"),
+      ("back a 2 3 3", "a 2 turns"),
     ] {
-      expect send(request) == [Text(reply)] and send("stock") == stock and send("show a") == shown
+      expect_refused(request, why)
+      expect send("stock") == stock and send("show a") == shown
     }
+
+    expect send("back a 2 3") == ["malformed expected: back STATION ROUND EDITION TURN"]
+    expect send("stock") == stock and send("show a") == shown
 
     expect send("back a 2 5 0") == edition_of_a(5)
     power_loss()
@@ -473,7 +483,7 @@ test "two stations step back, through late requests and a restart" {
       "round a 2 bar=20 start=20,10 edition=6",
       "turn bo target=60 weight=60 exact remove=10 add=- stack=20",
     ]
-    expect send("back a 2 6 0") == ["refused a 2 changed"]
+    expect_refused("back a 2 6 0", "a 2 changed")
 
     turns_of_b: List<Text> = [
       "turn cy target=30 weight=30 exact remove=- add=5 stack=5",
@@ -491,7 +501,7 @@ test "a back is refused while another station holds the plates that the mistaken
   with_two_rounds(() => {
     _ = send("load a 2 0 2")
     expect send("amend b 1 1 1 di=50") == amended_b
-    expect send("back a 2 1 1") == ["refused a 2 no-plates plate=10"]
+    expect_refused("back a 2 1 1", "a 2 no-plates plate=10")
     expect send("show a") == plan_of_a + ["loaded a 2 0 2"]
     expect send("show b") == amended_b + ["loaded b 1 1 1"]
 
@@ -505,7 +515,7 @@ test "when a back and an amend ask for the same freed plates at once, only one g
     _ = send("load a 2 0 2")
     replies = simulate(only: [], () => send_together(["back a 2 1 1", "amend b 1 1 1 di=50"]))
     if replies[1] == amended_b {
-      expect replies[0] == ["refused a 2 no-plates plate=10"]
+      expect replies[0] == refusal("back a 2 1 1", "a 2 no-plates plate=10")
     } else {
       expect replies[0] == edition_of_a(1)[..3] and replies[1] == [amended_b[0]] + plan_of_b[1..]
     }
@@ -543,10 +553,10 @@ test "a back that can't be saved changes nothing, but a repeat of one that was i
 test "after a refused back, an amend of a higher edition makes its late copies harmless" {
   with_two_rounds(() => {
     _ = send("load a 2 0 1")
-    expect send("back a 2 1 1") == ["refused a 2 turns"]
+    expect_refused("back a 2 1 1", "a 2 turns")
     expect send("amend a 2 2 1 ann=60") == edition_of_a(2)[..3]
     expect send("load a 2 2 2") == ["loaded a 2 2 2"]
-    expect send("back a 2 1 1") == ["refused a 2 edition latest=2"]
+    expect_refused("back a 2 1 1", "a 2 edition latest=2")
   })
 }
 
@@ -574,8 +584,8 @@ test "every refusal ends with its request's own words, and no other reply does" 
   var rng = random.new(1), reasons = Set<Text>()
   blanks = [" ", "  ", "\t", "\r\n"]
   with_gym(one_pair_each, () => {
-    for step in 0..600 {
-      words = draw_request(edit rng, step / 20)
+    for step in 0..2000 {
+      words = draw_request(edit rng, step / 50)
       reply = send(words.map(word => blanks[rng.below(4)] + word).join("") + blanks[rng.below(4)])
       if reply[0].words().list()[..] is ["refused", _, _, reason, ..] {
         expect reply[1..] == ["request {words.join(" ")}"]
@@ -729,9 +739,9 @@ fn Sent.send_again(self, referee: Referee) {
   at = referee.progress(@station) else panic("the station has a round")
   expect send(@request)
     == if at.round > @round {
-      ["refused {@station} {@round} stale latest={at.round}"]
+      refusal(@request, "{@station} {@round} stale latest={at.round}")
     } else if at.edition > @edition {
-      ["refused {@station} {@round} edition latest={at.edition}"]
+      refusal(@request, "{@station} {@round} edition latest={at.edition}")
     } else {
       @reply
     }

@@ -89,8 +89,8 @@ pub fn Referee.step_back(edit self, station: Str, edition: Int, turn: Int, reply
     missing = stack.first_where(
       plate => 2 * stack.count(it => it == plate) > @free_for(station, plate)
     ) else continue
-    expect reply.size == 1
-      and reply[0].starts_with("refused {station} {before.round else -1} no-plates ")
+    expect reply[0].starts_with("refused {station} {before.round else -1} no-plates ")
+    expect reply[1..] == ["request back {station} {before.round else -1} {edition} {turn}"]
     expect hundredths(field(reply[0], "plate")) == missing
     return false
   }

@@ -35,9 +35,8 @@ pub fn loaded(station: Name, number: RoundNumber, edition: Edition, turn: Size) 
 
 pub fn cleared(station: Name, number: RoundNumber) -> Text { "cleared {station} {number}\n" }
 
-pub fn show(gym_floor: Floor, station: Name) -> Text {
-  at = gym_floor.find(station) catch _ { return "refused {station} - unknown-station\n" }
-  match gym_floor.stations[at].activity {
+pub fn show(gym_floor: Floor, station: Name) -> Text fails Refusal {
+  match gym_floor.stations[gym_floor.find(station)].activity {
     :lifting(current) if current.loaded == 0 => round(station, current)
     :lifting(current) =>
       round(station, current) + loaded(station, current.number, current.edition, current.loaded)
@@ -59,7 +58,8 @@ pub fn stock(gym_floor: Floor) -> Text {
   reply
 }
 
-pub fn refused(station: Name, number: RoundNumber, refusal: Refusal) -> Text {
+// A refusal repeats its request, so that a display can't take a late copy's for the one it awaits.
+pub fn refused(request: [u8], station: Name, number: RoundNumber?, refusal: Refusal) -> Text {
   reason: Text = match refusal {
     :unknown_station => "unknown-station"
     :stale(latest) => "stale latest={latest}"
@@ -73,7 +73,9 @@ pub fn refused(station: Name, number: RoundNumber, refusal: Refusal) -> Text {
     :no_plates(plate) => "no-plates plate={format(plate)}"
   }
 
-  "refused {station} {number} {reason}\n"
+  round_word: Text = if number is some(named) { "{named}" } else { "-" }
+  words = request.utf8_lossy().words().list().join(" ")
+  "refused {station} {round_word} {reason}\nrequest {words}\n"
 }
 
 pub fn retry(station: Name, number: RoundNumber) -> Text { "retry {station} {number}\n" }
