@@ -560,6 +560,36 @@ test "after a refused back, an amend of a higher edition makes its late copies h
   })
 }
 
+// ## Slips
+
+const heavy_then_empty: List<Text> = [
+  "round a 4 bar=20 start=20,10",
+  "turn ann target=80 weight=80 exact remove=- add=- stack=20,10",
+  "turn bo target=20 weight=20 exact remove=10,20 add=- stack=-",
+]
+
+// Station a has 20,10 on its bar for ann, and bo's turn with the empty bar is still to come.
+fn with_heavy_then_empty(scenario: fn()) {
+  with_gym(one_pair_each, () => {
+    _ = send("plan a 3 ann=80")
+    expect send("plan a 4 ann=80 bo=20") == heavy_then_empty
+    expect send("load a 4 0 1") == ["loaded a 4 0 1"]
+    scenario()
+  })
+}
+
+test "a plan that's sent too soon doesn't start from a stack that isn't on the bar" {
+  with_heavy_then_empty(() => {
+    expect_refused("plan a 5 ann=30", "a 5 unfinished")
+    expect send("show a") == heavy_then_empty + ["loaded a 4 0 1"]
+    expect has_free(20, 0) and has_free(10, 0)
+
+    _ = send("load a 4 0 2")
+    expect send("plan a 5 ann=30")
+      == ["round a 5 bar=20 start=-", "turn ann target=30 weight=30 exact remove=- add=5 stack=5"]
+  })
+}
+
 // ## Whose refusal it is
 
 // The words of any request about a round near this one. Some numbers have zeros to spare.
