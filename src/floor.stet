@@ -74,9 +74,16 @@ fn Activity.may_follow(self, round: Round) -> Bool {
   match self {
     :idle => false
     :cleared(number, _) => number >= round.number
-    :lifting(next) => next.continues(round)
-      or (next.number > round.number and next.start == round.stack_after(round.turns.size))
+    :lifting(next) =>
+      next.continues(round) or (next.number > round.number and is_left_by(next.start, round))
   }
+}
+
+// Whether a stack is the round's last, and is also what its station has reported, if it reports.
+fn is_left_by(stack: Stack, round: Round) -> Bool {
+  has_reported = round.loaded > 0 or round.edition > 0
+  stack == round.stack_after(round.turns.size)
+    and (not has_reported or stack == round.stack_after(round.loaded))
 }
 
 pub type Refusal =
