@@ -17,10 +17,12 @@
 10. A repeated or late `load`, `amend` or `plan`, or a restart, never undoes our progress or brings back an old edition.
 11. A repeated or late `back` never takes back a turn that we've loaded since.
 12. Nothing but our own `back` moves us to an earlier turn of our round.
+13. Once we've reported a turn in a round, the next round never starts from a stack that we haven't reported, unless we clear.
 
 ## Other rules
 - Stations go at their own pace, so plates that one has finished with may go to another station's round of the same number.
 - Plates go to the station that asks first, and a plan changes only when its own station asks.
+- A `load` of turn 0 at edition 0 reports no turn, so it doesn't make the round unfinished.
 - A silent station keeps its plates. They're never taken back by a timer.
 - A heavy plate may go outside a light one when that saves a change.
 - No rest is promised between rounds, so whoever lifts last in one is often first in the next.

@@ -65,7 +65,7 @@ A `back` makes TURN the furthest loaded, and the round becomes edition EDITION w
 
 The station then holds the plates from TURN on again. The mistaken `load` freed some of them, even if they never left the bar. If another station holds them by now, or the gym's file has dropped them, the `back` is refused with `no-plates`. Send a new one once they're free, or give them up and go on from the furthest loaded turn.
 
-The next round starts from the last turn's stack. So ask for it only once that's on the bar, and to end a round early, first `amend` it with no lifters. Round numbers have to go up, and may skip. Two minutes after the last `clear` that was answered `cleared`, even a repeat, they can start again from any number.
+The next round starts from the last turn's stack. So ask for it only once that's on the bar. If the round is past turn 0 or edition 0, its last turn has to have been reported as loaded, or the `plan` is refused with `unfinished`. To end a round early, first `amend` it with no lifters. A `clear` works at any turn. Round numbers have to go up, and may skip. Two minutes after the last `clear` that was answered `cleared`, even a repeat, they can start again from any number.
 
 **If there's no reply, send the same request again.** Wait for its reply before you send the station's next `plan`, `amend`, `back` or `clear`, or the server may be wrong about what's on the bar. Leave the bar as it is while an `amend` or a `back` is unanswered, and give each new one a higher EDITION than any you've sent in that round, even one that was refused. A copy that's under a minute late does no harm, apart from a refused `back`'s, and the two rare cases [between classes](#between-classes). Ignore a reply that names another round or an earlier edition, and a refusal of any request but the one that you're waiting on.
 
@@ -83,6 +83,7 @@ These are the other replies. A refusal changes nothing, and gives the first reas
 | `refused STATION ROUND behind loaded=N` | An `amend`'s TURN is before turn N, which has been loaded |
 | `refused STATION ROUND turns` | TURN is past the last turn, the round wouldn't have 1 to 8 turns, or a `back`'s TURN isn't before the furthest loaded |
 | `refused STATION ROUND already-lifted lifter=NAME` | An `amend` lists a lifter who has a turn up to TURN |
+| `refused STATION ROUND unfinished` | A `plan` is for a later round, but the current one is past turn 0 or edition 0, and its last turn isn't loaded |
 | `refused STATION ROUND under-bar lifter=NAME bar=WEIGHT` | The empty bar is heavier than that lifter's target |
 | `refused STATION ROUND no-plates plate=WEIGHT` | A `back` needs more plates of that weight than the other stations have left free |
 | `retry STATION ROUND` | The server couldn't be sure that it saved the change. Send it again |
@@ -114,7 +115,7 @@ Weights and plates
 
 Requests
 - A refusal changes nothing, and a request changes only the station that it names.
-- A known station's new round is refused only for a target that's under its bar.
+- A known station's new round is refused with `unfinished` in the cases given above. Otherwise it's refused only for a target that's under its bar.
 - While a station is on a round, a repeat of its `plan` gets the same plan, or is refused once the round is past edition 0. A `plan` or a `clear` for an earlier round is refused.
 - A `load` works for any turn of the station's current round and edition, and for nothing else. It leaves the plan as it was, and never moves the furthest loaded turn back.
 - An `amend` or a `back` of a lower edition or another round is refused, and one of the current edition changes nothing. So once a `back` has worked, no copy of it takes back a turn that's loaded later in that round.
@@ -125,6 +126,7 @@ Requests
 
 What's saved
 - A round ends only when its station is cleared at that round or a later one, or goes on to a later round.
+- Once a round is past turn 0 or edition 0, the next starts only from the stack that the station reported, unless it's cleared.
 - A round never returns to an earlier edition, and no turn up to the furthest loaded is changed. Only a `back` moves it to an earlier turn.
 - Reading the gym's file at startup keeps each round that's under way, or else fails and changes nothing. The same file as before is always accepted, and changes nothing.
 
@@ -134,7 +136,7 @@ The server
 
 **Where the proofs stop:**
 - They cover the rules, and not the code between the rules and the datagrams. Reading a request's words, passing its values to the right rule and writing the answer as text are only tested. That includes the printed weights, the word `SUBSTITUTE` and the counts in `stock`.
-- They take a station's word for what's on its bar, so a mistake there can give away plates that are still on it. After a mistaken `load`, the plates that only earlier turns need count as free until a `back` works, and a refused `back` keeps none of them. A `plan` sent before the last turn is on the bar starts from the wrong stack, and can't be taken back.
+- They take a station's word for what's on its bar, so a mistake there can give away plates that are still on it. After a mistaken `load`, the plates that only earlier turns need count as free until a `back` works, and a refused `back` keeps none of them. If a station has reported no turn, a `plan` sent before the last turn is on the bar starts from the wrong stack, and can't be taken back.
 - They don't rule out harm from a late copy of a `back` that hasn't worked yet, or from a late datagram [between classes](#between-classes).
 - They assume that the server's clock is right, and that the disk gives back what was saved.
 - They don't limit time or memory, and they assume that the planner has room for its calls, which nest once for each kind of plate.

@@ -95,6 +95,7 @@ pub type Refusal =
   | behind(loaded: Size)                  // A turn that would be replaced has been loaded.
   | turns                                 // There's no such turn, or there'd be too few or many.
   | already_lifted(lifter: Name)          // This lifter has one of the turns that are kept.
+  | unfinished                            // The bar may not be as the current round would leave it.
   | under_bar(lifter: Name, bar: Weight)  // Even the empty bar is over this lifter's target.
   | no_plates(plate: Weight)              // Too few of these are left for the turns taken back.
 
@@ -158,6 +159,12 @@ spec fn Station.is_new_round(self, number: RoundNumber, now: Moment) -> Bool {
     :lifting(round) => number > round.number
     :cleared(last, at) => number > last or now - at >= 2m
   }
+}
+
+// A station that has only sent `plan` may always go on. Any other has to load its last turn first.
+spec fn Station.may_leave_its_round(self) -> Bool {
+  :lifting(round) = @activity else return true
+  (round.edition == 0 and round.loaded == 0) or round.loaded == round.turns.size
 }
 
 spec fn Floor.only_changes(self, before: Floor, name: Name) -> Bool {
@@ -259,10 +266,15 @@ pub fn Floor.plan(
     fails :stale(latest) and latest == last
   }
 
-  // A new round is refused only for a target under the bar, and never for lack of plates.
+  // A new round is refused only after an unfinished one or for a target under the bar, and never
+  // for lack of plates.
   claim if (old self).station_named(name) is some(asking) and asking.is_new_round(number, now) {
-    succeeds == lifters.all(lifter => lifter.target >= asking.bar)
-      and (fails or result.bar == asking.bar)
+    if asking.may_leave_its_round() {
+      succeeds == lifters.all(lifter => lifter.target >= asking.bar)
+        and (fails or result.bar == asking.bar)
+    } else {
+      fails :unfinished
+    }
   }
 
   // In a new round, no stack that could have been loaded comes nearer to a lifter's target without
@@ -287,6 +299,7 @@ pub fn Floor.plan(
   }
 
   if station.latest_round(now) is some(latest) and number <= latest { fail :stale(latest) }
+  if station.activity is :lifting(current) and current.is_unfinished() { fail :unfinished }
   refuse_under_bar(lifters, station.bar)
 
   free = @free_for(at)

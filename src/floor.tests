@@ -225,11 +225,37 @@ test "a repeated or late load or plan changes nothing" {
   expect floor == before
 }
 
-test "the next round starts from the last turn, whichever was loaded" {
+test "the next round starts from the last turn, if that or none was loaded" {
   var floor = floor_working_down()
-  floor.load("a", 2, 0, each(1, 2, 3), noon)
+  floor.load("a", 2, 0, each(0, 3), noon)
   next = floor.plan("a", 3, three_lifters, noon)
   expect next.start.is_empty() and next.loaded == 0
+}
+
+test "a round that's past turn 0 or edition 0 has to be finished or cleared before the next" {
+  var floor = floor_working_down()
+  (edition, turn) = each((u32(0), u32(1)), (0, 2), (1, 0), (1, 2))
+  if edition > 0 { _ = floor.amend("a", 2, edition, 0, three_lifters, noon) }
+  floor.load("a", 2, edition, turn, noon)
+  before = copy floor
+  expect floor.lift("a", 1, 60) fails :stale(2)
+  expect floor.lift("a", 3, each(60, 15)) fails :unfinished
+  expect floor == before
+
+  match each("load", "amend", "clear") {
+    "load" => floor.load("a", 2, edition, 3, noon)
+    "amend" => _ = floor.amend("a", 2, 2, 2, [], noon)
+    else => floor.clear("a", 2, noon)
+  }
+
+  expect floor.lift("a", 3, 60) == 60
+}
+
+test "the rule for saving refuses a round that starts from a stack that wasn't reported" {
+  var next = floor_working_down()
+  _ = next.lift("a", 3, 60)
+  turn = each(0..=3)
+  expect next.respects_rounds_of(floor_loaded_to(u32(turn))) == (turn is 0 | 3)
 }
 
 test "a load is refused for the first reason that fits, and changes nothing" {
@@ -281,6 +307,7 @@ test "an amend keeps the turns up to its own, and plans the rest from that stack
   for turn in 0..2 { expect amended.instruction(turn) == before.instruction(turn) }
   expect amended.turns.size == 3 and amended.instruction(2).lifter == di
   expect amended.instruction(2).change == stacks.Change { remove: [20], add: [10] }
+  floor.load("a", 2, 7, 3, noon)
   expect floor.plan("a", 3, three_lifters, noon).start == [10]
 }
 

@@ -627,7 +627,8 @@ test "every refusal ends with its request's own words, and no other reply does" 
   })
 
   expect reasons.keys().sorted().join(" ")
-    == "already-lifted behind changed edition no-plan stale turns under-bar unknown-station"
+    == "already-lifted behind changed edition no-plan stale turns under-bar unfinished "
+      + "unknown-station"
 }
 
 // ## A whole class
@@ -777,8 +778,9 @@ fn Sent.send_again(self, referee: Referee) {
     }
 }
 
-// How often an amend improved a substitute, and how often a back worked or found its plates gone.
-data Tally { improved: Int = 0, stepped_back: Int = 0, plates_gone: Int = 0 }
+// How often an amend improved a substitute, a plan came too soon, and a back worked or found its
+// plates gone.
+data Tally { improved: Int = 0, too_soon: Int = 0, stepped_back: Int = 0, plates_gone: Int = 0 }
 
 fn Class.follow_turn_by_turn(self, seed: Int, sends_back: Bool) -> Tally {
   var rng = random.new(seed), referee = Referee(@plates, @stations())
@@ -822,6 +824,14 @@ fn Class.follow_turn_by_turn(self, seed: Int, sends_back: Bool) -> Tally {
           targets =
             Map.of_pairs(List.filled_by(1 + rng.below(6), i => ("lifter{i}", @target(edit rng))))
           plan = "plan {station} {number}{lifter_words(targets)}"
+          if referee.progress(station) is some(at) and at.is_unfinished {
+            tally.too_soon += 1
+            expect_refused(plan, "{station} {number} unfinished")
+            referee.check_show(station, send("show {station}"))
+            _ = send("load {station} {at.round} {at.edition} {at.lifters.size}")
+            referee.load(station, at.lifters.size)
+          }
+
           answer = send(plan)
           _ = referee.follow(station, number, targets, answer)
           (plan, answer)
@@ -848,6 +858,7 @@ test "a class can load and amend its turns, despite late datagrams and power fai
   set_time_limit(120s)
   class = each(kilogram_class, pound_class, crowded_class)
   tally = class.follow_turn_by_turn(each(1, 2), sends_back: false)
+  expect tally.too_soon > 0
 
   // Plates were freed that a substitute could use. The crowded class's substitutes are mostly for
   // full bars and odd hundredths, which more plates don't help.

@@ -103,13 +103,20 @@ pub fn Referee.step_back(edit self, station: Str, edition: Int, turn: Int, reply
 }
 
 // Where a station has got to. `lifters` has each one's name and target, in lifting order.
-pub data Progress { round: Int, edition: Int, loaded: Int, lifters: List<(Text, Int)> }
+pub data Progress {
+  round: Int,
+  edition: Int,
+  loaded: Int,
+  is_unfinished: Bool,
+  lifters: List<(Text, Int)>,
+}
 
 pub fn Referee.progress(self, station: Str) -> Progress? {
   Bar { round, edition, loaded, plan, .. } = @bar(station)
   number = try round
   lifters = plan[1..].map(line => (Text(line.words().list()[1]), hundredths(field(line, "target"))))
-  Progress { round: number, edition, loaded, lifters }
+  is_unfinished = (edition, loaded) != (0, 0) and loaded != lifters.size
+  Progress { round: number, edition, loaded, is_unfinished, lifters }
 }
 
 // Follows the turns after the one that's on the bar, and returns how many are substitutes.

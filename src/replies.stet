@@ -69,6 +69,7 @@ pub fn refused(request: [u8], station: Name, number: RoundNumber?, refusal: Refu
     :behind(furthest) => "behind loaded={furthest}"
     :turns => "turns"
     :already_lifted(lifter) => "already-lifted lifter={lifter}"
+    :unfinished => "unfinished"
     :under_bar(lifter, bar) => "under-bar lifter={lifter} bar={format(bar)}"
     :no_plates(plate) => "no-plates plate={format(plate)}"
   }

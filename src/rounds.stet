@@ -149,6 +149,9 @@ pub fn Round.stepped_back(self, edition: Edition, turn: Size) -> Round {
   Round { ..self, edition, kept: turn, loaded: turn, is_from_back: true }
 }
 
+// Whether the station reports its turns, and hasn't said that the last one is on the bar.
+pub fn Round.is_unfinished(self) -> Bool { (@loaded > 0 or @edition > 0) and @loaded < @turns.size }
+
 // Whether two rounds differ only in how far they've been loaded.
 pub fn Round.is_same_plan(self, other: Round) -> Bool {
   @with_loaded(@turns.size) == other.with_loaded(other.turns.size)
