@@ -590,6 +590,16 @@ test "a plan that's sent too soon doesn't start from a stack that isn't on the b
   })
 }
 
+test "a back that finds its 10s gone still keeps the 20s that are on the bar" {
+  with_heavy_then_empty(() => {
+    _ = send("load a 4 0 2")
+    expect send("plan b 6 cy=40")[1].ends_with(" stack=10")
+    reply = send("back a 4 1 1")
+    expect send("plan b 7 di=60")[1].ends_with(" SUBSTITUTE remove=- add=5 stack=10,5")
+    expect reply == ["short a 4 1 plate=10"]
+  })
+}
+
 // ## Whose refusal it is
 
 // The words of any request about a round near this one. Some numbers have zeros to spare.
