@@ -173,6 +173,10 @@ spec fn Floor.only_changes(self, before: Floor, name: Name) -> Bool {
     and every at, station in before.stations { station.name == name or @stations[at] == station }
 }
 
+spec fn Floor.held_by(self, name: Name, weight: Weight) -> Int {
+  if @round_at(name) is some(round) { round.pairs_needed(weight) } else { 0 }
+}
+
 spec fn Floor.held_by_others(self, name: Name, weight: Weight) -> Int {
   @stations.sum(station => match station.activity {
     :lifting(round) if station.name != name => round.pairs_needed(weight)
@@ -520,6 +524,20 @@ pub fn Floor.step_back(
     some(current) if number == current.number and edition > current.edition =>
       succeeds == (turn < current.loaded and (old self).can_load_from(name, current, turn))
     else => fails
+  }
+
+  // Whatever the answer, no plate that's needed from this turn on is left for the taking.
+  claim if (old self).round_at(name) is some(current)
+      and number == current.number
+      and edition > current.edition
+      and turn < current.loaded {
+    every plates in @stock {
+      every turns in turn..=current.turns.size {
+        needed = current.stack_after(turns).count(plate => plate == plates.weight)
+        left = plates.count / 2 - (old self).held_by_others(name, plates.weight)
+        @held_by(name, plates.weight) >= min(needed, left)
+      }
+    }
   }
 
   // Every turn stays as it was, and this one becomes the furthest loaded.
