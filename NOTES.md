@@ -1,7 +1,6 @@
 # Notes
 
 ## Open questions about the spec
-- **What should `back` do if the plates have gone?** The mistaken `load` freed them, so another station may hold them by now, or the gym's file may have dropped them. The ticket gives no refusal for that, but stepping back would break rules 2 and 8. So it's refused with a new reason, `no-plates plate=WEIGHT`, after all the ticket's reasons.
 - **Does rule 11 cover a `back` that hasn't worked yet?** It's taken not to. A refusal changes nothing, so a late copy of a refused or unanswered `back` looks just like a new one, and can take back a turn that was loaded in between. README.md says how a display avoids that. For the server to rule it out, `back` would have to name the turn that it steps back from.
 
 ## Rules that must always hold
@@ -12,12 +11,13 @@
 5. I'm never told to take off a plate that has another outside it, and following the changes gives the stated stack.
 6. Everyone at my station gets exactly one turn in a round.
 7. A repeated or late datagram, or a restart, never changes a plan that we're lifting or gives our plates away.
-8. A plate that's on my bar, or that one of our turns still to come needs, is never given to another station. A plate that no station needs in that way is free.
+8. A plate that's on my bar, or that one of our turns still to come needs, is never given to another station. A plate that no station needs in that way is free. The server goes by our furthest loaded turn, and by rule 14 while our round is short.
 9. An amend never changes a turn that's been loaded, and never gives me less than the edition that it replaces if my target is the same. A turn that a `back` took back counts as never loaded.
 10. A repeated or late `load`, `amend` or `plan`, or a restart, never undoes our progress or brings back an old edition.
 11. A repeated or late `back` never takes back a turn that we've loaded since.
 12. Nothing but our own `back` moves us to an earlier turn of our round.
 13. Once we've reported a turn in a round, the next round never starts from a stack that we haven't reported, unless we clear.
+14. A plate that our `back` needs, and that no other station holds, stays ours until we move on.
 
 ## Other rules
 - Stations go at their own pace, so plates that one has finished with may go to another station's round of the same number.
@@ -30,8 +30,8 @@
 - A stack has at most one plate more than the fewest free ones that make its weight, unless they're all on the bar when the round starts, or at the TURN of the amend that planned it. That costs some changes, but leaves small plates for other stations.
 - Making each lifter's target comes before saving changes. Between plans with equally few changes, the one that holds fewer plates wins.
 - Lifters who get the same weight go one after another, in the order that they were sent. After an amend, that holds among the lifters that it listed.
-- A `back` needs the plates of its TURN and of every later turn, and never plans a substitute. If several weights are short, `no-plates` names the one in the earliest turn, and the innermost there.
+- A `back` needs the plates of its TURN and of every later turn, and never plans a substitute. If several weights are short, `short` names the one in the earliest turn, and the innermost there.
 - An `amend` that lists more than 8 lifters is refused with `turns`, though such a `plan` is `malformed`. Listing a name twice is `malformed` in both.
 - A name may have any character outside ASCII, except a space, a control or a mark that changes the direction of text. Names are compared byte by byte, so two can look alike.
-- The gym's file is read at startup. The server exits with 2 if the file takes away plates, a bar or a station that a round is using. Start it with the old file, and clear those stations first. It may take away plates that were only for turns before the furthest loaded.
+- The gym's file is read at startup. The server exits with 2 if the file takes away plates, a bar or a station that a round is using. Start it with the old file, and clear those stations first. It may take away plates that were only for turns before the furthest loaded, unless a short round holds them.
 - After a power failure, the server exits with 1 if the disk is full. Free some space and start it again, and the rounds are still there.

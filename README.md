@@ -7,7 +7,7 @@ A UDP server that tells a barbell class which plates to load. Each station's dis
     stet build
     tmp/main --listen 127.0.0.1:9000 --gym gym.json
 
-[gym.json](gym.json) is a sample. It lists each weight of plate with how many single plates the gym owns, and each station with the weight of its empty bar and collars. Use kilograms or pounds, but the same throughout. The stations' rounds are saved in `data/`, or in the folder that `--data` names, so a restart doesn't interrupt a class. An older server's data still opens. But a server from before `load`, `amend` or `back` was added won't start on data in which that request has been used.
+[gym.json](gym.json) is a sample. It lists each weight of plate with how many single plates the gym owns, and each station with the weight of its empty bar and collars. Use kilograms or pounds, but the same throughout. The stations' rounds are saved in `data/`, or in the folder that `--data` names, so a restart doesn't interrupt a class. An older server's data still opens. But a server from before `load`, `amend`, `back` or `short` was added won't start on data in which that has been used.
 
 For real displays, listen on the gym's own network. There's no sign-in, so anyone on that network can act for any station. Only loopback, private and link-local addresses are answered.
 
@@ -48,9 +48,9 @@ A request is one datagram of UTF-8 words, and its reply is one datagram of lines
 | `plan STATION ROUND NAME=WEIGHT ...` | `round`, and then a `turn` for each lifter, in lifting order |
 | `load STATION ROUND EDITION TURN`, once that turn's stack is on the bar | `loaded` and the same four values |
 | `amend STATION ROUND EDITION TURN NAME=WEIGHT ...`, once that turn's stack is on the bar | The whole round, as for `plan`, with ` edition=N` ending its first line |
-| `back STATION ROUND EDITION TURN`, if the stack on the bar is really that earlier turn's | The whole round, as for `amend` |
+| `back STATION ROUND EDITION TURN`, if the stack on the bar is really that earlier turn's | The whole round, as for `amend`, or `short` if some of its plates have gone |
 | `clear STATION ROUND`, once the bar has been stripped | `cleared STATION ROUND`. Its plates are now free |
-| `show STATION` | The current edition of the station's plan, or `idle STATION`. Once a turn is loaded, a last line gives the furthest, as `loaded STATION ROUND EDITION TURN` |
+| `show STATION` | The current edition of the station's plan, or `idle STATION`. Once a turn is loaded, another line gives the furthest, as `loaded STATION ROUND EDITION TURN`. A short round ends with its `short` line |
 | `stock` | `inventory`, then `plate WEIGHT owned=N free=N` for each weight, and `busy STATION ROUND` for each station that has a plan |
 
 Each list of plates is for **each end** of the bar, and `-` is an empty one. `start` is what the last round left on, and `stack` is what's on for the turn, both from the inside out. `remove` and `add` are in the order that you handle the plates. `weight` includes the bar. A turn is `exact`, or else a `SUBSTITUTE` at the nearest lighter weight that the free plates can make.
@@ -63,13 +63,17 @@ An `amend` says the same of its TURN, and replaces all later turns with the lift
 
 A `back` makes TURN the furthest loaded, and the round becomes edition EDITION with the same turns. TURN may be any before the present furthest, even 0 or one that an `amend` kept. The later turns count as never loaded, so they can be loaded or amended again. EDITION and repeats work as for `amend`.
 
-The station then holds the plates from TURN on again. The mistaken `load` freed some of them, even if they never left the bar. If another station holds them by now, or the gym's file has dropped them, the `back` is refused with `no-plates`. Send a new one once they're free, or give them up and go on from the furthest loaded turn.
+The station then holds the plates from TURN on again. The mistaken `load` freed some of them, even if they never left the bar. If another station holds them by now, or the gym's file has dropped them, the reply is `short STATION ROUND EDITION plate=WEIGHT`, and the round is *short*:
+- It becomes edition EDITION, with the same turns and the same furthest loaded.
+- Of the plates needed from TURN on, the station holds all that no other station holds at that moment. For any that are freed later, send a new `back`.
+- It stays short until an `amend`, another `back` or a `clear` is carried out, or a `load` of this edition names the furthest turn or a later one. Until then, `show` ends with the `short` line, and a `plan` for a later round is `unfinished`.
+- An exact repeat gets the same reply and changes nothing, even after a `load`, or once the plates are free.
 
 The next round starts from the last turn's stack. So ask for it only once that's on the bar. If the round is past turn 0 or edition 0, its last turn has to have been reported as loaded, or the `plan` is refused with `unfinished`. To end a round early, first `amend` it with no lifters. A `clear` works at any turn. Round numbers have to go up, and may skip. Two minutes after the last `clear` that was answered `cleared`, even a repeat, they can start again from any number.
 
 **If there's no reply, send the same request again.** Wait for its reply before you send the station's next `plan`, `amend`, `back` or `clear`, or the server may be wrong about what's on the bar. Leave the bar as it is while an `amend` or a `back` is unanswered, and give each new one a higher EDITION than any you've sent in that round, even one that was refused. A copy that's under a minute late does no harm, apart from a refused `back`'s, and the two rare cases [between classes](#between-classes). Ignore a reply that names another round or an earlier edition, and a refusal of any request but the one that you're waiting on.
 
-**Until a `back` has worked, the server can't tell a late copy from a new request,** so one could take back a turn that you load in between. Send no `load` while a `back` is unanswered. If it's refused with `turns` or `no-plates`, move to a higher edition before your next `load`, either by a `back` that works or by an `amend` at the furthest loaded turn that lists the lifters still to come.
+**Until a `back` has worked, the server can't tell a late copy from a new request,** so one could take back a turn that you load in between. Send no `load` while a `back` is unanswered. If it's refused with `turns`, move to a higher edition before your next `load`, either by a `back` that works or by an `amend` at the furthest loaded turn that lists the lifters still to come.
 
 These are the other replies. A refusal changes nothing, and gives the first reason that fits. Its second line is `request` and then the request's words as they were sent, with one space between them.
 
@@ -83,9 +87,8 @@ These are the other replies. A refusal changes nothing, and gives the first reas
 | `refused STATION ROUND behind loaded=N` | An `amend`'s TURN is before turn N, which has been loaded |
 | `refused STATION ROUND turns` | TURN is past the last turn, the round wouldn't have 1 to 8 turns, or a `back`'s TURN isn't before the furthest loaded |
 | `refused STATION ROUND already-lifted lifter=NAME` | An `amend` lists a lifter who has a turn up to TURN |
-| `refused STATION ROUND unfinished` | A `plan` is for a later round, but the current one is past turn 0 or edition 0, and its last turn isn't loaded |
+| `refused STATION ROUND unfinished` | A `plan` is for a later round, but the current one is short. Or it's past turn 0 or edition 0, and its last turn isn't loaded |
 | `refused STATION ROUND under-bar lifter=NAME bar=WEIGHT` | The empty bar is heavier than that lifter's target |
-| `refused STATION ROUND no-plates plate=WEIGHT` | A `back` needs more plates of that weight than the other stations have left free |
 | `retry STATION ROUND` | The server couldn't be sure that it saved the change. Send it again |
 | `malformed MESSAGE` | The message says what was expected |
 
@@ -109,7 +112,7 @@ Weights and plates
 - A turn's weight is exactly the bar plus two of each plate in its stack.
 - Each lifter in a plan has exactly one turn. It's at their exact target, or else it's lighter and is marked as a substitute.
 - A `plan` or an `amend` gives each lifter that it lists the heaviest weight that isn't over their target, from the plates that other stations don't hold, with up to 24 at each end. So a target that can be made always is.
-- The gym owns enough plates for all the bars at once, whether each station is at its furthest loaded turn or at any later one. A station holds no more plates than those turns need.
+- The gym owns enough plates for all the bars at once, whether each station is at its furthest loaded turn or at any later one. A station holds no more plates than those turns need, or if its round is short, than the turns from its `back`'s TURN on.
 - A turn takes plates off from the outside only, leaves on all that could stay, and ends with its stated stack.
 - Each turn starts from the one before. A round starts from the last turn of the station's previous round, or from an empty bar if the station was idle or cleared.
 
@@ -117,11 +120,11 @@ Requests
 - A refusal changes nothing, and a request changes only the station that it names.
 - A known station's new round is refused with `unfinished` in the cases given above. Otherwise it's refused only for a target that's under its bar.
 - While a station is on a round, a repeat of its `plan` gets the same plan, or is refused once the round is past edition 0. A `plan` or a `clear` for an earlier round is refused.
-- A `load` works for any turn of the station's current round and edition, and for nothing else. It leaves the plan as it was, and never moves the furthest loaded turn back.
+- A `load` works for any turn of the station's current round and edition, and for nothing else. It leaves the plan as it was, and never moves the furthest loaded turn back. It ends a shortage if it names that turn or a later one, and otherwise changes nothing.
 - An `amend` or a `back` of a lower edition or another round is refused, and one of the current edition changes nothing. So once a `back` has worked, no copy of it takes back a turn that's loaded later in that round.
 - An `amend` keeps the turns up to its TURN, and never replaces one that's loaded. Nobody who has a kept turn gets a second. Nobody whose target is the same gets less than in the edition that it replaces.
 - An `amend` of a higher edition is refused only in the cases given above for `behind`, `turns`, `already-lifted` and `under-bar`, and never for lack of plates.
-- A `back` of a higher edition works if its TURN is before the furthest loaded, and the plates that other stations don't hold can make each stack from there on. Otherwise it's refused. It keeps every turn, and makes TURN the furthest loaded.
+- A `back` of a higher edition is carried out if its TURN is before the furthest loaded, and keeps every turn. If the plates that other stations don't hold can make each stack from TURN on, TURN becomes the furthest loaded. Otherwise the round is short, and the furthest stays as it was. Either way, the station holds each plate that those stacks need and no other station holds.
 - For two minutes after a `clear`, a `plan` for that round or an earlier one is refused. Unless the station has gone on to a later round, a repeat of the `clear` works, and only starts the two minutes again.
 
 What's saved
@@ -136,14 +139,14 @@ The server
 
 **Where the proofs stop:**
 - They cover the rules, and not the code between the rules and the datagrams. Reading a request's words, passing its values to the right rule and writing the answer as text are only tested. That includes the printed weights, the word `SUBSTITUTE` and the counts in `stock`.
-- They take a station's word for what's on its bar, so a mistake there can give away plates that are still on it. After a mistaken `load`, the plates that only earlier turns need count as free until a `back` works, and a refused `back` keeps none of them. If a station has reported no turn, a `plan` sent before the last turn is on the bar starts from the wrong stack, and can't be taken back.
+- They take a station's word for what's on its bar, so a mistake there can give away plates that are still on it. After a mistaken `load`, the plates that only earlier turns need count as free until a `back` is carried out. Those that a short round lacks may still be on its bar, and can go to yet another station before a new `back` takes them. If a station has reported no turn, a `plan` sent before the last turn is on the bar starts from the wrong stack, and can't be taken back.
 - They don't rule out harm from a late copy of a `back` that hasn't worked yet, or from a late datagram [between classes](#between-classes).
 - They assume that the server's clock is right, and that the disk gives back what was saved.
 - They don't limit time or memory, and they assume that the planner has room for its calls, which nest once for each kind of plate.
 
 **Only tested:**
 - The text of the replies. A referee that calls none of the server's code follows whole classes, in kilograms, in pounds, and with 16 kinds of plate on full bars. It checks every plan, amend and back, and sets `stock` and `show` beside its own count after each request, with late copies and power failures in between. [test/run.stet](test/run.stet) follows the built server's plans for the largest gym.
-- Which reason a `load`, an `amend` or a `back` is refused for, and which plate `no-plates` names.
+- Which reason a `load`, an `amend` or a `back` is refused for, and which plate `short` names.
 - That a late `plan` or `clear` changes no round when classes count from 1 again. A display in the test resends each request until it works, and each datagram is lost or takes under a minute.
 - That changes are few. The search is bounded, so it can miss the best plan. Against an exhaustive search of the stacks that NOTES.md allows, at least 95% of the test's rounds have the fewest moves, and none is more than three over. That test uses small kilogram gyms.
 - Reading requests and the gym's file, and that a changed file is accepted if it leaves what's in use.

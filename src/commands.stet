@@ -25,7 +25,7 @@ pub fn respond(datagram: [u8]) -> Text? {
       })
     }
     :back(station, number, edition, turn) => change(datagram, station, number, (floor, now) => {
-      replies.round(station, floor.step_back(station, number, edition, turn, now))
+      replies.stepped_back(station, floor.step_back(station, number, edition, turn, now))
     })
     :clear(station, number) => change(datagram, station, number, (floor, now) => {
       floor.clear(station, number, now)

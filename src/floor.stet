@@ -79,11 +79,13 @@ fn Activity.may_follow(self, round: Round) -> Bool {
   }
 }
 
-// Whether a stack is the round's last, and is also what its station has reported, if it reports.
+// Whether a stack is the round's last, and is also what its station has reported, if it reports. A
+// short round's station reported its back's turn.
 fn is_left_by(stack: Stack, round: Round) -> Bool {
   has_reported = round.loaded > 0 or round.edition > 0
+  reported = if round.is_short() { round.kept } else { round.loaded }
   stack == round.stack_after(round.turns.size)
-    and (not has_reported or stack == round.stack_after(round.loaded))
+    and (not has_reported or stack == round.stack_after(reported))
 }
 
 pub type Refusal =
@@ -97,7 +99,6 @@ pub type Refusal =
   | already_lifted(lifter: Name)          // This lifter has one of the turns that are kept.
   | unfinished                            // The bar may not be as the current round would leave it.
   | under_bar(lifter: Name, bar: Weight)  // Even the empty bar is over this lifter's target.
-  | no_plates(plate: Weight)              // Too few of these are left for the turns taken back.
 
 // A floor has no plates or stations until it's refitted.
 pub fn Floor.new() -> Floor { Floor {} }
@@ -105,7 +106,7 @@ pub fn Floor.new() -> Floor { Floor {} }
 fn Station.pairs_held(self, weight: Weight) -> Size {
   claim result <= stacks.max_plates
 
-  if @activity is :lifting(round) { round.pairs_needed(weight) } else { 0 }
+  if @activity is :lifting(round) { round.pairs_held(weight) } else { 0 }
 }
 
 pub fn pairs_held(stations: Stations, weight: Weight) -> Size {
@@ -114,10 +115,17 @@ pub fn pairs_held(stations: Stations, weight: Weight) -> Size {
 
 fn Station.uses_only(self, stock: Stock) -> Bool {
   :lifting(round) = @activity else return true
+  if round.shortage is some(:open(_, free))
+      and free.any(pairs => round.pairs_held(pairs.weight) > 0 and not lists(stock, pairs.weight)) {
+    return false
+  }
+
   every turns in round.loaded..=round.turns.size {
-    round.stack_after(turns).all(plate => stock.any(plates => plates.weight == plate))
+    round.stack_after(turns).all(plate => lists(stock, plate))
   }
 }
+
+fn lists(stock: Stock, weight: Weight) -> Bool { stock.any(plates => plates.weight == weight) }
 
 // What a station's bar has on it when its round is over.
 fn Station.last_stack(self) -> Stack {
@@ -164,7 +172,8 @@ spec fn Station.is_new_round(self, number: RoundNumber, now: Moment) -> Bool {
 // A station that has only sent `plan` may always go on. Any other has to load its last turn first.
 spec fn Station.may_leave_its_round(self) -> Bool {
   :lifting(round) = @activity else return true
-  (round.edition == 0 and round.loaded == 0) or round.loaded == round.turns.size
+  not round.is_short()
+    and ((round.edition == 0 and round.loaded == 0) or round.loaded == round.turns.size)
 }
 
 spec fn Floor.only_changes(self, before: Floor, name: Name) -> Bool {
@@ -174,12 +183,12 @@ spec fn Floor.only_changes(self, before: Floor, name: Name) -> Bool {
 }
 
 spec fn Floor.held_by(self, name: Name, weight: Weight) -> Int {
-  if @round_at(name) is some(round) { round.pairs_needed(weight) } else { 0 }
+  if @round_at(name) is some(round) { round.pairs_held(weight) } else { 0 }
 }
 
 spec fn Floor.held_by_others(self, name: Name, weight: Weight) -> Int {
   @stations.sum(station => match station.activity {
-    :lifting(round) if station.name != name => round.pairs_needed(weight)
+    :lifting(round) if station.name != name => round.pairs_held(weight)
     else => 0
   })
 }
@@ -259,7 +268,7 @@ pub fn Floor.plan(
 
   // A new round is edition 0, and has nothing loaded, so it holds the plates that it starts with.
   claim if succeeds and (old self).round_at(name)?.number != number {
-    result.edition == 0 and result.loaded == 0
+    result.edition == 0 and result.loaded == 0 and result.shortage is none
   }
 
   // An idle or cleared station starts from an empty bar.
@@ -323,6 +332,7 @@ fn Floor.hold(edit self, at: Size, round: Round, free: [Pairs]) {
   proved require at < @stations.size and free == @free_for(at)
   proved require loadings.can_supply(free, round.stack_after(round.loaded))
   proved require every turn in round.turns[round.loaded..] { loadings.can_supply(free, turn.stack) }
+  proved require if round.shortage is some(:open(_, were_free)) { were_free == free }
 
   planned = Station { ..@stations[at], activity: :lifting(round) }
   proof fits_what_is_free(round, free)
@@ -338,12 +348,13 @@ proof fn fits_what_is_free(round: Round, free: [Pairs]) {
   require loadings.lists_each_once(free)
     and loadings.can_supply(free, round.stack_after(round.loaded))
   require every turn in round.turns[round.loaded..] { loadings.can_supply(free, turn.stack) }
+  require if round.shortage is some(:open(_, were_free)) { were_free == free }
 
   claim every turns in round.loaded..=round.turns.size {
     loadings.can_supply(free, round.stack_after(turns))
   }
 
-  claim every pairs in free { round.pairs_needed(pairs.weight) <= pairs.count }
+  claim every pairs in free { round.pairs_held(pairs.weight) <= pairs.count }
 }
 
 // The round that a `load`, `amend` or `back` is about. The station has to be on it.
@@ -373,12 +384,14 @@ pub fn Floor.load(
       and edition == current.edition
       and turn <= current.turns.size)
 
-  // Only the furthest turn changes, so a repeat or an earlier turn changes nothing.
+  // Only the furthest turn changes, and naming it or a later one ends a shortage. So a repeat or an
+  // earlier turn changes nothing.
   claim if succeeds and (old self).round_at(name) is some(current) {
     @round_at(name) is some(next)
       and next.is_same_plan(current)
       and next.loaded == max(current.loaded, turn)
-      and (turn > current.loaded or self == old self)
+      and next.is_short() == (current.is_short() and turn < current.loaded)
+      and (turn > current.loaded or next.is_short() != current.is_short() or self == old self)
   }
 
   at = @find(name)
@@ -432,7 +445,10 @@ pub fn Floor.amend(
 
   // The turns up to this one stay as they were, and they include all that have been loaded.
   claim if succeeds and (old self).round_at(name) is some(current) and edition > current.edition {
-    result.begins_as(current, turn) and result.loaded == turn and turn >= current.loaded
+    result.begins_as(current, turn)
+      and result.loaded == turn
+      and turn >= current.loaded
+      and result.shortage is none
   }
 
   // In each new turn, no stack that could have been loaded comes nearer to the lifter's target.
@@ -494,7 +510,8 @@ spec fn can_amend(round: Round, turn: Int, lifters: [Lifter]) -> Bool {
 }
 
 // Takes it that an earlier turn's stack is what's really on the bar. The station has to hold the
-// plates from that turn on again, and they may have gone since a load freed them.
+// plates from that turn on again. If some have gone since a load freed them, it holds the rest, and
+// the round is left short.
 pub fn Floor.step_back(
   edit self,
   name: Name,
@@ -507,7 +524,7 @@ pub fn Floor.step_back(
   claim if fails { self == old self }
   claim @only_changes(old self, name)
 
-  // The round that's returned is the one that was asked for, and the station holds its plates.
+  // The round that's returned is the one that was asked for, and the station is on it.
   claim if succeeds {
     result.number == number
       and result.edition == edition
@@ -517,12 +534,12 @@ pub fn Floor.step_back(
   }
 
   // A repeat changes nothing, whatever has been loaded since. Anything else needs a higher edition
-  // of the current round, an earlier turn, and the plates from that turn on.
+  // of the current round, and an earlier turn.
   claim match (old self).round_at(name) {
     some(current) if number == current.number and edition == current.edition =>
       self == old self and succeeds == (current.is_from_back and turn == current.kept)
     some(current) if number == current.number and edition > current.edition =>
-      succeeds == (turn < current.loaded and (old self).can_load_from(name, current, turn))
+      succeeds == (turn < current.loaded)
     else => fails
   }
 
@@ -540,13 +557,25 @@ pub fn Floor.step_back(
     }
   }
 
-  // Every turn stays as it was, and this one becomes the furthest loaded.
+  // It takes no plate that those turns don't need.
+  claim if succeeds {
+    every plates in @stock {
+      @held_by(name, plates.weight) <= result.pairs_needed(turn, plates.weight)
+    }
+  }
+
+  // Every turn stays as it was. This one becomes the furthest loaded if there are plates for it and
+  // the later ones, and otherwise the round is short.
   claim if succeeds and (old self).round_at(name) is some(current) and edition > current.edition {
     result.bar == current.bar
       and result.start == current.start
       and result.lifters == current.lifters
       and result.turns == current.turns
-      and result.loaded == turn
+      and if (old self).can_load_from(name, current, turn) {
+        result.loaded == turn and result.shortage is none
+      } else {
+        result.loaded == current.loaded and result.is_short()
+      }
   }
 
   at = @find(name)
@@ -560,11 +589,11 @@ pub fn Floor.step_back(
   if turn >= current.loaded { fail :turns }
 
   free = @free_for(at)
-  for taken_back in Int(turn)..current.loaded {
-    refuse_missing_plates(current.stack_after(taken_back), free)
+  round = match first_missing_plate(current, turn, free) {
+    none => current.stepped_back(edition, turn)
+    some(plate) => current.left_short(edition, turn, plate, free)
   }
 
-  round = current.stepped_back(edition, turn)
   @hold(at, round, free)
   round
 }
@@ -573,15 +602,27 @@ spec fn Floor.can_load_from(self, name: Name, round: Round, turn: Size) -> Bool 
   every turns in turn..=round.turns.size { @can_load(name, round.stack_after(turns)) }
 }
 
-fn refuse_missing_plates(stack: Stack, free: [Pairs]) fails Refusal {
-  claim succeeds == loadings.can_supply(free, stack)
+// The innermost plate that there are too few of, in the earliest turn that would be taken back.
+fn first_missing_plate(round: Round, turn: Size, free: [Pairs]) -> Weight? {
+  claim (result is none)
+    == every turns in turn..round.loaded { loadings.can_supply(free, round.stack_after(turns)) }
+
+  for taken_back in turn..round.loaded {
+    if missing_plate(round.stack_after(taken_back), free) is some(plate) { return plate }
+  }
+
+  none
+}
+
+fn missing_plate(stack: Stack, free: [Pairs]) -> Weight? {
+  claim (result is none) == loadings.can_supply(free, stack)
 
   for plate in stack {
     needed = stacks.count(stack, plate)
-    if not free.any(pairs => pairs.weight == plate and needed <= pairs.count) {
-      fail :no_plates(plate)
-    }
+    if not free.any(pairs => pairs.weight == plate and needed <= pairs.count) { return plate }
   }
+
+  none
 }
 
 // Frees a station's plates, once its bar has been stripped after round `number`. That may be a

@@ -402,8 +402,8 @@ test "a back is refused for the first reason that fits, and changes nothing" {
   expect floor.step_back("a", 2, 4, each(1, 3), noon) fails :edition(5)
   expect floor.step_back("a", 2, 5, each(1, 3), noon) fails :changed
   expect floor.step_back("a", 2, 6, each(2, 3, 4294967295), noon) fails :turns
-  expect floor.step_back("a", 2, 6, 1, noon) fails :no_plates(10)
   expect floor == before
+  expect floor.step_back("a", 2, 6, 1, noon).missing_plate() == 10
 }
 
 test "a round with nothing loaded can't step back, and no back made edition 0" {
@@ -425,16 +425,16 @@ test "a back needs the plates of the turns in between, and works once they're fr
   expect floor.lift("b", 1, 60) == 60
 
   // The bar is empty at both turn 0 and turn 2.
-  expect floor.step_back("a", 1, 2, 0, noon) fails :no_plates(20)
+  expect floor.step_back("a", 1, 2, 0, noon).missing_plate() == 20
   floor.clear("b", 1, noon)
-  expect floor.step_back("a", 1, 2, 0, noon).loaded == 0
+  expect floor.step_back("a", 1, 3, 0, noon).loaded == 0
 }
 
 test "a back can't have a plate that the gym's file has dropped" {
   var floor = floor_loaded_to(3)
   floor.refit(Gym { ..small_gym, plates: [Plates { weight: 20, count: 2 }] })
-  expect floor.step_back("a", 2, 1, 1, noon) fails :no_plates(10)
-  expect floor.step_back("a", 2, 1, 2, noon).loaded == 2
+  expect floor.step_back("a", 2, 1, 1, noon).missing_plate() == 10
+  expect floor.step_back("a", 2, 2, 2, noon).loaded == 2
 }
 
 test "a back and an amend of the same edition and turn don't repeat each other" {
@@ -463,6 +463,81 @@ test "the rule for saving lets only a new edition from a back go back, with the 
   expect not amended.respects_rounds_of(before)
   _ = amended.step_back("a", 2, 2, 0, noon)
   expect amended.respects_rounds_of(before) == is_same
+}
+
+// ## Short rounds
+
+// Station a has loaded turn 2 of 3 by mistake, and b has the 10s that a's turn 1 needs. Only that
+// turn needs the 20s.
+fn floor_left_short() -> Floor {
+  var floor = floor_on_round(1, 80)
+  _ = floor.amend("a", 1, 1, 1, newcomers(2), noon)
+  floor.load("a", 1, 1, 2, noon)
+  expect floor.lift("b", 1, 40) == 40
+  expect floor.step_back("a", 1, 2, 1, noon).missing_plate() == 10
+  floor
+}
+
+test "a short round keeps its plates, and takes no more, until its station moves on" {
+  var floor = floor_left_short()
+  floor.clear("b", 1, noon)
+  before = copy floor
+  floor.load("a", 1, 2, each(0, 1), noon)
+  _ = floor.step_back("a", 1, 2, 1, noon)
+  expect floor.load("a", 1, 2, 4, noon) fails :turns
+  expect floor.amend("a", 1, 3, 1, [], noon) fails :behind(2)
+  expect floor.lift("a", 2, 20) fails :unfinished
+  expect floor == before
+  expect floor.lift("b", 2, 80) == 40
+}
+
+test "an amend, a clear, or a load of the furthest turn or a later one ends a shortage" {
+  var floor = floor_left_short()
+  match each("amend", "clear", "load") {
+    "amend" => expect floor.amend("a", 1, 3, 2, [], noon).shortage is none
+    "clear" => floor.clear("a", 1, noon)
+    else => floor.load("a", 1, 2, each(2, 3), noon)
+  }
+
+  expect floor.lift("b", 2, 80) == 80
+}
+
+test "a new back takes the plates that have been freed since, and can still be short of others" {
+  var floor = floor_loaded_to(3)
+  expect floor.lift("b", 1, 80) == 80
+  expect floor.step_back("a", 2, 1, 1, noon).missing_plate() == 20
+  _ = floor.amend("b", 1, 1, 0, [di], noon)
+  expect floor.step_back("a", 2, 1, 1, noon).missing_plate() == 20
+  expect pairs_held(floor.stations, 20) == 0
+  expect floor.step_back("a", 2, 2, 1, noon).missing_plate() == 10
+  expect pairs_held(floor.stations, 20) == 1
+  expect floor.step_back("a", 2, 3, 2, noon).shortage is none
+}
+
+test "a short round holds some of a weight if it can't have all that it needs" {
+  var floor = Floor()
+  floor.refit(Gym { ..small_gym, plates: [Plates { weight: 10, count: 7 }] })
+  expect floor.lift("a", 1, 80) == 80
+  _ = floor.amend("a", 1, 1, 1, newcomers(1), noon)
+  floor.load("a", 1, 1, 2, noon)
+  expect floor.lift("b", 1, 40) == 40
+  expect floor.step_back("a", 1, 2, 1, noon).missing_plate() == 10
+  expect floor.lift("b", 2, 80) == 40
+}
+
+test "a gym's file can take away what a short round lacks, but not what it holds" {
+  var floor = floor_left_short()
+  floor.clear("b", 1, noon)
+  (twenties, tens) = (small_gym.plates[0], small_gym.plates[1])
+  expect floor.refit(Gym { ..small_gym, plates: [tens] }) fails :station_in_use("a")
+  expect floor.refit(Gym {
+    ..small_gym,
+    plates: [Plates { weight: 20, count: 1 }, tens],
+  }) fails :plates_in_use(20)
+
+  expect floor.refit(Gym { ..small_gym, plates: [twenties] }) succeeds
+  floor.refit(small_gym)
+  expect floor.lift("b", 2, 80) == 40
 }
 
 // ## A display on a bad network

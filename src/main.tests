@@ -497,12 +497,12 @@ test "two stations step back, through late requests and a restart" {
   })
 }
 
-test "a back is refused while another station holds the plates that the mistaken load freed" {
+test "a back is short while another station holds the plates that the mistaken load freed" {
   with_two_rounds(() => {
     _ = send("load a 2 0 2")
     expect send("amend b 1 1 1 di=50") == amended_b
-    expect_refused("back a 2 1 1", "a 2 no-plates plate=10")
-    expect send("show a") == plan_of_a + ["loaded a 2 0 2"]
+    expect send("back a 2 1 1") == ["short a 2 1 plate=10"]
+    expect send("show a") == edition_of_a(1)[..3] + ["loaded a 2 1 2", "short a 2 1 plate=10"]
     expect send("show b") == amended_b + ["loaded b 1 1 1"]
 
     _ = send("amend b 1 2 1")
@@ -515,7 +515,7 @@ test "when a back and an amend ask for the same freed plates at once, only one g
     _ = send("load a 2 0 2")
     replies = simulate(only: [], () => send_together(["back a 2 1 1", "amend b 1 1 1 di=50"]))
     if replies[1] == amended_b {
-      expect replies[0] == refusal("back a 2 1 1", "a 2 no-plates plate=10")
+      expect replies[0] == ["short a 2 1 plate=10"]
     } else {
       expect replies[0] == edition_of_a(1)[..3] and replies[1] == [amended_b[0]] + plan_of_b[1..]
     }
@@ -821,13 +821,12 @@ fn Class.follow_turn_by_turn(self, seed: Int, sends_back: Bool) -> Tally {
           (edition, turn) = (at.edition + 1 + rng.below(2), rng.below(at.loaded))
           back = "back {station} {at.round} {edition} {turn}"
           answer = send(back)
-          if not referee.step_back(station, edition, turn, answer) {
+          if referee.step_back(station, edition, turn, answer) {
+            tally.stepped_back += 1
+          } else {
             tally.plates_gone += 1
-            referee.check_show(station, send("show {station}"))
-            continue
           }
 
-          tally.stepped_back += 1
           (back, answer)
         }
         else => {

@@ -10,6 +10,7 @@ data Bar {
   plan: List<Text> = [],  // the reply that its round follows
   edition: Int = 0,
   loaded: Int = 0,
+  short: List<Text> = [],  // its back's reply, while the round is short
 }
 
 pub type Referee { owned: Map<Int, Int>, bars: Map<Text, Bar> }
@@ -53,7 +54,7 @@ pub fn Referee.amend(
   expect reply[0] == "{before.plan[0].cut_text(" edition=").0} edition={edition}"
   expect reply[1..turn + 1] == before.plan[1..turn + 1]
   on_bar = before.stack_at(turn)
-  bar = Bar { ..before, left: on_bar, right: on_bar, plan: reply, edition, loaded: turn }
+  bar = Bar { ..before, left: on_bar, right: on_bar, plan: reply, edition, loaded: turn, short: [] }
   _ = @follow_turns(station, bar, targets)
 
   var improved = 0
@@ -70,8 +71,8 @@ pub fn Referee.amend(
 }
 
 pub fn Referee.load(edit self, station: Str, turn: Int) {
-  var bar = Bar { ..@bar(station), claimed: Map() }
-  bar.loaded = max(bar.loaded, turn)
+  if turn < @bar(station).loaded { return }
+  var bar = Bar { ..@bar(station), claimed: Map(), loaded: turn, short: [] }
   for later in bar.loaded..bar.plan.size {
     bar.left = bar.stack_at(later)
     bar.right = bar.stack_at(later)
@@ -81,24 +82,32 @@ pub fn Referee.load(edit self, station: Str, turn: Int) {
   @bars[station] = bar
 }
 
-// Returns false if the plates have gone, so that it had to be refused.
+// Returns false if some of the plates have gone, so that it had to be short.
 pub fn Referee.step_back(edit self, station: Str, edition: Int, turn: Int, reply: [Text]) -> Bool {
   before = copy @bar(station)
-  for later in turn..before.plan.size {
+  plan = ["{before.plan[0].cut_text(" edition=").0} edition={edition}"] + before.plan[1..]
+  @bars[station] = Bar { ..before, plan, edition, loaded: 0 }
+  @load(station, turn)
+
+  for later in turn..plan.size {
     stack = before.stack_at(later)
     missing = stack.first_where(
       plate => 2 * stack.count(it => it == plate) > @free_for(station, plate)
     ) else continue
-    expect reply[0].starts_with("refused {station} {before.round else -1} no-plates ")
-    expect reply[1..] == ["request back {station} {before.round else -1} {edition} {turn}"]
+    expect reply.size == 1
+      and reply[0].starts_with("short {station} {before.round else -1} {edition} ")
     expect hundredths(field(reply[0], "plate")) == missing
+
+    var bar = Bar { ..@bar(station), loaded: before.loaded, short: reply }
+    for plate, needed in copy bar.claimed {
+      bar.claimed[plate] = min(needed, @free_for(station, plate) / 2 * 2)
+    }
+
+    @bars[station] = bar
     return false
   }
 
-  expect reply[0] == "{before.plan[0].cut_text(" edition=").0} edition={edition}"
-  expect reply[1..] == before.plan[1..]
-  @bars[station] = Bar { ..before, plan: reply, edition, loaded: 0 }
-  @load(station, turn)
+  expect reply == plan
   true
 }
 
@@ -112,10 +121,10 @@ pub data Progress {
 }
 
 pub fn Referee.progress(self, station: Str) -> Progress? {
-  Bar { round, edition, loaded, plan, .. } = @bar(station)
+  Bar { round, edition, loaded, plan, short, .. } = @bar(station)
   number = try round
   lifters = plan[1..].map(line => (Text(line.words().list()[1]), hundredths(field(line, "target"))))
-  is_unfinished = (edition, loaded) != (0, 0) and loaded != lifters.size
+  is_unfinished = not short.is_empty() or ((edition, loaded) != (0, 0) and loaded != lifters.size)
   Progress { round: number, edition, loaded, is_unfinished, lifters }
 }
 
@@ -152,7 +161,7 @@ pub fn Referee.check_show(self, station: Str, reply: [Text]) {
   expect reply == match bar.round {
     none => ["idle {station}"]
     some(_) if bar.loaded == 0 => bar.plan
-    some(round) => bar.plan + ["loaded {station} {round} {bar.edition} {bar.loaded}"]
+    some(round) => bar.plan + ["loaded {station} {round} {bar.edition} {bar.loaded}"] + bar.short
   }
 }
 

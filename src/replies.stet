@@ -33,15 +33,24 @@ pub fn loaded(station: Name, number: RoundNumber, edition: Edition, turn: Size) 
   "loaded {station} {number} {edition} {turn}\n"
 }
 
+// A repeat gets the reply that the back first got, even if the round is no longer short.
+pub fn stepped_back(station: Name, current: Round) -> Text {
+  plate = current.missing_plate() else return round(station, current)
+  "short {station} {current.number} {current.edition} plate={format(plate)}\n"
+}
+
 pub fn cleared(station: Name, number: RoundNumber) -> Text { "cleared {station} {number}\n" }
 
 pub fn show(gym_floor: Floor, station: Name) -> Text fails Refusal {
-  match gym_floor.stations[gym_floor.find(station)].activity {
-    :lifting(current) if current.loaded == 0 => round(station, current)
-    :lifting(current) =>
-      round(station, current) + loaded(station, current.number, current.edition, current.loaded)
-    :idle | :cleared(_, _) => "idle {station}\n"
+  :lifting(current) =
+    gym_floor.stations[gym_floor.find(station)].activity else return "idle {station}\n"
+  var reply = round(station, current)
+  if current.loaded > 0 {
+    reply.add(loaded(station, current.number, current.edition, current.loaded))
   }
+
+  if current.is_short() { reply.add(stepped_back(station, current)) }
+  reply
 }
 
 pub fn stock(gym_floor: Floor) -> Text {
@@ -71,7 +80,6 @@ pub fn refused(request: [u8], station: Name, number: RoundNumber?, refusal: Refu
     :already_lifted(lifter) => "already-lifted lifter={lifter}"
     :unfinished => "unfinished"
     :under_bar(lifter, bar) => "under-bar lifter={lifter} bar={format(bar)}"
-    :no_plates(plate) => "no-plates plate={format(plate)}"
   }
 
   round_word: Text = if number is some(named) { "{named}" } else { "-" }

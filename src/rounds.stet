@@ -21,6 +21,11 @@ pub data Lifter { name: Name, target: Weight }
 
 pub type Lifters = List<Lifter> where 1 <= it.size <= planner.max_lifters
 
+// A back that couldn't have all of its plates. `plate` is the one that its reply names, and `free`
+// is what no other station held at that moment. It's over once the station has moved on, and is
+// then remembered only to answer a repeat.
+pub type Shortage = open(plate: Weight, free: List<Pairs>) | over(plate: Weight)
+
 pub type Round {
   pub readonly number: RoundNumber,
   pub readonly bar: Weight,
@@ -34,6 +39,7 @@ pub type Round {
   pub readonly kept: Size = 0,
   pub readonly loaded: Size = 0,  // the furthest turn that the station has said is on its bar
   pub readonly is_from_back: Bool = false,  // whether a back made this edition
+  pub readonly shortage: Shortage? = none,  // none unless that back was short of plates
 }
   claim @kept <= @loaded <= @turns.size
 
@@ -64,6 +70,7 @@ pub fn Round.plan(
   claim result.number == number and result.bar == bar
   claim result.start == start and result.lifters == lifters
   claim result.edition == 0 and result.loaded == 0 and not result.is_from_back
+  claim result.shortage is none
   claim every turn in result.turns {
     planner.is_nearest(bar, free, lifters[turn.lifter].target, turn.stack)
   }
@@ -82,7 +89,7 @@ pub fn Round.amended(self, edition: Edition, kept: Size, listed: [Lifter], free:
   claim never panics except ["deep recursion"]
   claim result.edition == edition and result.kept == kept and result.loaded == kept
   claim result.begins_as(self, kept) and result.lifters[kept..] == listed
-  claim not result.is_from_back
+  claim not result.is_from_back and result.shortage is none
   claim every turn in result.turns[kept..] {
     turn.lifter >= kept
       and planner.is_nearest(@bar, free, result.lifters[turn.lifter].target, turn.stack)
@@ -101,6 +108,7 @@ pub fn Round.amended(self, edition: Edition, kept: Size, listed: [Lifter], free:
     kept,
     loaded: kept,
     is_from_back: false,
+    shortage: none,
   }
 }
 
@@ -129,7 +137,8 @@ fn is_fair(bar: Weight, lifters: [Lifter], turns: [Turn]) -> Bool {
     })
 }
 
-// The round once this turn has been on the bar. News of an earlier turn is late, and is ignored.
+// The round once this turn has been on the bar, which ends a shortage. News of a turn before the
+// furthest is late, and is ignored.
 pub fn Round.with_loaded(self, turn: Size) -> Round {
   require turn <= @turns.size
 
@@ -137,22 +146,41 @@ pub fn Round.with_loaded(self, turn: Size) -> Round {
   claim result.number == @number and result.bar == @bar and result.start == @start
   claim result.lifters == @lifters and result.turns == @turns
   claim result.edition == @edition and result.kept == @kept
-  claim result.is_from_back == @is_from_back
+  claim result.is_from_back == @is_from_back and result.missing_plate() == @missing_plate()
 
-  Round { ..self, loaded: max(@loaded, turn) }
+  if turn < @loaded { return self }
+  Round { ..self, loaded: turn, shortage: @missing_plate().map(plate => Shortage.over(plate)) }
 }
 
 // The same turns as another edition, in which those after `turn` haven't been loaded.
 pub fn Round.stepped_back(self, edition: Edition, turn: Size) -> Round {
   require turn <= @turns.size
 
-  Round { ..self, edition, kept: turn, loaded: turn, is_from_back: true }
+  Round { ..self, edition, kept: turn, loaded: turn, is_from_back: true, shortage: none }
+}
+
+// The same turns and progress as another edition, after a back to `turn` that was short of `plate`.
+pub fn Round.left_short(self, edition: Edition, turn: Size, plate: Weight, free: [Pairs]) -> Round {
+  proved require turn <= @loaded
+
+  Round { ..self, edition, kept: turn, is_from_back: true, shortage: :open(plate, free) }
+}
+
+pub fn Round.is_short(self) -> Bool { @shortage is some(:open(_, _)) }
+
+// The plate that this edition's back was short of, even if the round is no longer short.
+pub fn Round.missing_plate(self) -> Weight? {
+  match try @shortage {
+    :open(plate, _) | :over(plate) => plate
+  }
 }
 
 // Whether the station reports its turns, and hasn't said that the last one is on the bar.
-pub fn Round.is_unfinished(self) -> Bool { (@loaded > 0 or @edition > 0) and @loaded < @turns.size }
+pub fn Round.is_unfinished(self) -> Bool {
+  @is_short() or ((@loaded > 0 or @edition > 0) and @loaded < @turns.size)
+}
 
-// Whether two rounds differ only in how far they've been loaded.
+// Whether two rounds differ only in what a load can change.
 pub fn Round.is_same_plan(self, other: Round) -> Bool {
   @with_loaded(@turns.size) == other.with_loaded(other.turns.size)
 }
@@ -251,15 +279,29 @@ pub fn Round.instruction(self, turn: Size) -> Instruction {
   Instruction { lifter, weight, is_substitute: weight != lifter.target, change, stack }
 }
 
-// How many pairs of one weight the round still needs. The turns can share plates, since only one of
-// them is on the bar at a time. Plates that only come off count until a later turn is loaded.
-pub fn Round.pairs_needed(self, weight: Weight) -> Size {
-  claim result <= stacks.max_plates
-  claim every turns in @loaded..=@turns.size { stacks.count(@stack_after(turns), weight) <= result }
-  claim any turns in @loaded..=@turns.size { stacks.count(@stack_after(turns), weight) == result }
+// How many pairs of one weight the round needs from a turn on. The turns can share plates, since
+// only one of them is on the bar at a time. Plates that only come off count until a later turn.
+pub fn Round.pairs_needed(self, from: Size, weight: Weight) -> Size {
+  require from <= @turns.size
 
-  var most = stacks.count(@stack_after(@loaded), weight)
-  for turn in @turns[@loaded..] { most = max(most, stacks.count(turn.stack, weight)) }
+  claim result <= stacks.max_plates
+  claim every turns in from..=@turns.size { stacks.count(@stack_after(turns), weight) <= result }
+  claim any turns in from..=@turns.size { stacks.count(@stack_after(turns), weight) == result }
+
+  var most = stacks.count(@stack_after(from), weight)
+  for turn in @turns[from..] { most = max(most, stacks.count(turn.stack, weight)) }
 
   most
+}
+
+// How many pairs of one weight no other station may have. A short round also holds those that it
+// needs from its back's turn on, as far as they were free.
+pub fn Round.pairs_held(self, weight: Weight) -> Size {
+  claim result <= stacks.max_plates
+  claim if not @is_short() { result == @pairs_needed(@loaded, weight) }
+
+  to_come = @pairs_needed(@loaded, weight)
+  some(:open(_, free)) = @shortage else return to_come
+  were_free = free.first_where(pairs => pairs.weight == weight)?.count else 0
+  max(to_come, min(@pairs_needed(@kept, weight), were_free))
 }

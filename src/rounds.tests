@@ -30,8 +30,8 @@ test "each turn says what to change, and a lighter weight is marked" {
 
 test "a round needs a plate once for all of its turns, and needs the plates that it starts with" {
   round = sample_round()
-  expect round.pairs_needed(20) == 1 and round.pairs_needed(10) == 1
-  expect round.pairs_needed(15) == 0
+  expect round.pairs_held(20) == 1 and round.pairs_held(10) == 1
+  expect round.pairs_held(15) == 0
 }
 
 test "a plan that skips a lifter or overloads one is caught" {
