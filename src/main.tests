@@ -600,6 +600,17 @@ test "a back that finds its 10s gone still keeps the 20s that are on the bar" {
   })
 }
 
+test "a late copy of a back to the furthest turn doesn't take back the next" {
+  with_heavy_then_empty(() => {
+    first = send("back a 4 1 1")
+    edition = if first[0].starts_with("round") { 1 } else { 0 }
+    expect send("load a 4 {edition} 2") == ["loaded a 4 {edition} 2"]
+    copied = send("back a 4 1 1")
+    expect send("show a").last() == "loaded a 4 1 2"
+    expect copied == first
+  })
+}
+
 // ## Whose refusal it is
 
 // The words of any request about a round near this one. Some numbers have zeros to spare.
