@@ -598,6 +598,41 @@ pub fn Floor.step_back(
   round
 }
 
+// Whatever a back for one of a round's turns was told, a copy changes nothing at any later point in
+// that round. The rule for saving never lets a round's edition go down, so `later` can be any.
+pub proof fn late_back_changes_nothing(
+  first: Floor,
+  later: Floor,
+  name: Name,
+  edition: Edition,
+  turn: TurnNumber,
+  now: Moment,
+) {
+  claim if first.round_at(name) is some(asked)
+      and turn <= asked.turns.size
+      and first.after_back(name, asked.number, edition, turn, now).round_at(name) is some(answered)
+      and later.round_at(name) is some(reached)
+      and reached.number == asked.number
+      and reached.edition >= answered.edition {
+    every late: Moment {
+      later.after_back(name, asked.number, edition, turn, late) == later
+    }
+  }
+}
+
+spec fn Floor.after_back(
+  self,
+  name: Name,
+  number: RoundNumber,
+  edition: Edition,
+  turn: TurnNumber,
+  now: Moment,
+) -> Floor {
+  var floor = self
+  _ = floor.step_back(name, number, edition, turn, now) catch _ {}
+  floor
+}
+
 spec fn Floor.can_load_from(self, name: Name, round: Round, turn: Size) -> Bool {
   every turns in turn..=round.turns.size { @can_load(name, round.stack_after(turns)) }
 }
