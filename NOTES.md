@@ -1,7 +1,7 @@
 # Notes
 
 ## Open questions about the spec
-- **Does rule 11 cover a `back` that hasn't worked yet?** It's taken not to. A refusal changes nothing, so a late copy of a refused or unanswered `back` looks just like a new one, and can take back a turn that was loaded in between. README.md says how a display avoids that. For the server to rule it out, `back` would have to name the turn that it steps back from.
+None.
 
 ## Rules that must always hold
 1. Both ends of my bar match, and it weighs exactly what the display says.
@@ -11,13 +11,15 @@
 5. I'm never told to take off a plate that has another outside it, and following the changes gives the stated stack.
 6. Everyone at my station gets exactly one turn in a round.
 7. A repeated or late datagram, or a restart, never changes a plan that we're lifting or gives our plates away.
-8. A plate that's on my bar, or that one of our turns still to come needs, is never given to another station. A plate that no station needs in that way is free. The server goes by our furthest loaded turn, and by rule 14 while our round is short.
+8. A plate that's on my bar, or that one of our turns still to come needs, is never given to another station. A plate that no station needs in that way is free. The server goes by our furthest loaded turn, and also by rule 14 while our round is short.
 9. An amend never changes a turn that's been loaded, and never gives me less than the edition that it replaces if my target is the same. A turn that a `back` took back counts as never loaded.
 10. A repeated or late `load`, `amend` or `plan`, or a restart, never undoes our progress or brings back an old edition.
-11. A repeated or late `back` never takes back a turn that we've loaded since.
+11. Once a `back` has got its round or `short`, no copy of it changes anything in that round. So it never takes back a turn that we've loaded since.
 12. Nothing but our own `back` moves us to an earlier turn of our round.
 13. Once we've reported a turn in a round, the next round never starts from a stack that we haven't reported, unless we clear.
 14. A plate that our `back` needs, and that no other station holds, stays ours until we move on.
+
+Rules 7 and 10 are about copies of requests that were carried out. A refusal changes nothing, so a copy of a refused request counts as a new one.
 
 ## Other rules
 - Stations go at their own pace, so plates that one has finished with may go to another station's round of the same number.

@@ -48,7 +48,7 @@ A request is one datagram of UTF-8 words, and its reply is one datagram of lines
 | `plan STATION ROUND NAME=WEIGHT ...` | `round`, and then a `turn` for each lifter, in lifting order |
 | `load STATION ROUND EDITION TURN`, once that turn's stack is on the bar | `loaded` and the same four values |
 | `amend STATION ROUND EDITION TURN NAME=WEIGHT ...`, once that turn's stack is on the bar | The whole round, as for `plan`, with ` edition=N` ending its first line |
-| `back STATION ROUND EDITION TURN`, if the stack on the bar is really that earlier turn's | The whole round, as for `amend`, or `short` if some of its plates have gone |
+| `back STATION ROUND EDITION TURN`, if the stack on the bar is really that turn's | The whole round, as for `amend`, or `short` if some of its plates have gone |
 | `clear STATION ROUND`, once the bar has been stripped | `cleared STATION ROUND`. Its plates are now free |
 | `show STATION` | The current edition of the station's plan, or `idle STATION`. Once a turn is loaded, another line gives the furthest, as `loaded STATION ROUND EDITION TURN`. A short round ends with its `short` line |
 | `stock` | `inventory`, then `plate WEIGHT owned=N free=N` for each weight, and `busy STATION ROUND` for each station that has a plan |
@@ -61,9 +61,9 @@ A station holds every plate that appears in its plan, until it asks for a higher
 
 An `amend` says the same of its TURN, and replaces all later turns with the lifters listed, or with none. The turns up to TURN stay as they were. The rest are planned from TURN's stack, with the plates that other stations don't hold now, so listing the same targets can improve a substitute. EDITION has to be higher than the round's, and may skip. An exact repeat gets the same reply and changes nothing, even after a later `load`.
 
-A `back` makes TURN the furthest loaded, and the round becomes edition EDITION with the same turns. TURN may be any before the present furthest, even 0 or one that an `amend` kept. The later turns count as never loaded, so they can be loaded or amended again. EDITION and repeats work as for `amend`.
+A `back` makes TURN the furthest loaded, and the round becomes edition EDITION with the same turns. TURN may be any turn of the round: 0, one that an `amend` kept, the present furthest or a later one. The later turns count as never loaded, so they can be loaded or amended again. EDITION and repeats work as for `amend`.
 
-The station then holds the plates from TURN on again. The mistaken `load` freed some of them, even if they never left the bar. If another station holds them by now, or the gym's file has dropped them, the reply is `short STATION ROUND EDITION plate=WEIGHT`, and the round is *short*:
+The station then holds the plates from TURN on. A mistaken `load` may have freed some of them, even if they never left the bar. If another station holds them by now, or the gym's file has dropped them, the reply is `short STATION ROUND EDITION plate=WEIGHT`, and the round is *short*:
 - It becomes edition EDITION, with the same turns and the same furthest loaded.
 - Of the plates needed from TURN on, the station holds all that no other station holds at that moment. For any that are freed later, send a new `back`.
 - It stays short until an `amend`, another `back` or a `clear` is carried out, or a `load` of this edition names the furthest turn or a later one. Until then, `show` ends with the `short` line, and a `plan` for a later round is `unfinished`.
@@ -71,9 +71,11 @@ The station then holds the plates from TURN on again. The mistaken `load` freed 
 
 The next round starts from the last turn's stack. So ask for it only once that's on the bar. If the round is past turn 0 or edition 0, its last turn has to have been reported as loaded, or the `plan` is refused with `unfinished`. To end a round early, first `amend` it with no lifters. A `clear` works at any turn. Round numbers have to go up, and may skip. Two minutes after the last `clear` that was answered `cleared`, even a repeat, they can start again from any number.
 
-**If there's no reply, send the same request again.** Wait for its reply before you send the station's next `plan`, `amend`, `back` or `clear`, or the server may be wrong about what's on the bar. Leave the bar as it is while an `amend` or a `back` is unanswered, and give each new one a higher EDITION than any you've sent in that round, even one that was refused. A copy that's under a minute late does no harm, apart from a refused `back`'s, and the two rare cases [between classes](#between-classes). Ignore a reply that names another round or an earlier edition, and a refusal of any request but the one that you're waiting on.
+**If there's no reply, send the same request again.** Wait for its reply before you send the station's next `plan`, `amend`, `back` or `clear`, or the server may be wrong about what's on the bar. Leave the bar as it is while an `amend` or a `back` is unanswered, and give each new one a higher EDITION than any you've sent in that round, even one that was refused. A copy that's under a minute late does no harm, apart from a refused request's, and the two rare cases [between classes](#between-classes). Ignore a reply that names another round or an earlier edition, and a refusal of any request but the one that you're waiting on.
 
-**Until a `back` has worked, the server can't tell a late copy from a new request,** so one could take back a turn that you load in between. Send no `load` while a `back` is unanswered. If it's refused with `turns`, move to a higher edition before your next `load`, either by a `back` that works or by an `amend` at the furthest loaded turn that lists the lifters still to come.
+**A refusal changes nothing, so a copy of a refused request can be carried out later,** once the reason has gone. The server can't tell it from a new request, or from the first copy to arrive of one that's unanswered. So:
+- Send no `load` while a `back` is unanswered, and no `load`, `amend` or `back` before you have the round's plan. A copy of one that got `no-plan` can work once the round has begun.
+- A copy of a `plan` that got `unfinished` can start its round as soon as the last turn is loaded. So ask again with the same round number, and not a higher one. If your lifters differ by then and you get `changed`, `show` the round and `amend` it from turn 0.
 
 These are the other replies. A refusal changes nothing, and gives the first reason that fits. Its second line is `request` and then the request's words as they were sent, with one space between them.
 
@@ -85,7 +87,7 @@ These are the other replies. A refusal changes nothing, and gives the first reas
 | `refused STATION ROUND edition latest=N` | The round is on edition N. This is a `load` of another edition, an `amend` or a `back` of a lower one, or a `plan` for a round that's past edition 0 |
 | `refused STATION ROUND changed` | That round already has a plan, for different lifters or targets, or for the same ones sent in another order. Or an `amend` or a `back` of the current edition isn't an exact repeat of the request that made it |
 | `refused STATION ROUND behind loaded=N` | An `amend`'s TURN is before turn N, which has been loaded |
-| `refused STATION ROUND turns` | TURN is past the last turn, the round wouldn't have 1 to 8 turns, or a `back`'s TURN isn't before the furthest loaded |
+| `refused STATION ROUND turns` | TURN is past the last turn, or the round wouldn't have 1 to 8 turns |
 | `refused STATION ROUND already-lifted lifter=NAME` | An `amend` lists a lifter who has a turn up to TURN |
 | `refused STATION ROUND unfinished` | A `plan` is for a later round, but the current one is short. Or it's past turn 0 or edition 0, and its last turn isn't loaded |
 | `refused STATION ROUND under-bar lifter=NAME bar=WEIGHT` | The empty bar is heavier than that lifter's target |
@@ -121,10 +123,10 @@ Requests
 - A known station's new round is refused with `unfinished` in the cases given above. Otherwise it's refused only for a target that's under its bar.
 - While a station is on a round, a repeat of its `plan` gets the same plan, or is refused once the round is past edition 0. A `plan` or a `clear` for an earlier round is refused.
 - A `load` works for any turn of the station's current round and edition, and for nothing else. It leaves the plan as it was, and never moves the furthest loaded turn back. It ends a shortage if it names that turn or a later one, and otherwise changes nothing.
-- An `amend` or a `back` of a lower edition or another round is refused, and one of the current edition changes nothing. So once a `back` has worked, no copy of it takes back a turn that's loaded later in that round.
+- An `amend` or a `back` of a lower edition or another round is refused, and one of the current edition changes nothing. Once a `back` has got its round or `short`, no copy of it changes anything in that round.
 - An `amend` keeps the turns up to its TURN, and never replaces one that's loaded. Nobody who has a kept turn gets a second. Nobody whose target is the same gets less than in the edition that it replaces.
 - An `amend` of a higher edition is refused only in the cases given above for `behind`, `turns`, `already-lifted` and `under-bar`, and never for lack of plates.
-- A `back` of a higher edition is carried out if its TURN is before the furthest loaded, and keeps every turn. If the plates that other stations don't hold can make each stack from TURN on, TURN becomes the furthest loaded. Otherwise the round is short, and the furthest stays as it was. Either way, the station holds each plate that those stacks need and no other station holds.
+- A `back` of a higher edition is carried out unless its TURN is past the last, and keeps every turn. If the plates that other stations don't hold can make each stack from TURN on, TURN becomes the furthest loaded. Otherwise the round is short, and the furthest stays as it was. Either way, the station holds each plate that those stacks need and no other station holds.
 - For two minutes after a `clear`, a `plan` for that round or an earlier one is refused. Unless the station has gone on to a later round, a repeat of the `clear` works, and only starts the two minutes again.
 
 What's saved
@@ -140,7 +142,7 @@ The server
 **Where the proofs stop:**
 - They cover the rules, and not the code between the rules and the datagrams. Reading a request's words, passing its values to the right rule and writing the answer as text are only tested. That includes the printed weights, the word `SUBSTITUTE` and the counts in `stock`.
 - They take a station's word for what's on its bar, so a mistake there can give away plates that are still on it. After a mistaken `load`, the plates that only earlier turns need count as free until a `back` is carried out. Those that a short round lacks may still be on its bar, and can go to yet another station before a new `back` takes them. If a station has reported no turn, a `plan` sent before the last turn is on the bar starts from the wrong stack, and can't be taken back.
-- They don't rule out harm from a late copy of a `back` that hasn't worked yet, or from a late datagram [between classes](#between-classes).
+- They don't rule out harm from a late copy of a request that was refused or hasn't been answered, or from a late datagram [between classes](#between-classes).
 - They assume that the server's clock is right, and that the disk gives back what was saved.
 - They don't limit time or memory, and they assume that the planner has room for its calls, which nest once for each kind of plate.
 

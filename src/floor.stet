@@ -509,9 +509,9 @@ spec fn can_amend(round: Round, turn: Int, lifters: [Lifter]) -> Bool {
     }
 }
 
-// Takes it that an earlier turn's stack is what's really on the bar. The station has to hold the
-// plates from that turn on again. If some have gone since a load freed them, it holds the rest, and
-// the round is left short.
+// Takes it that this turn's stack is what's really on the bar, whichever was loaded. The station
+// has to hold the plates from that turn on. If some have gone since a load freed them, it holds the
+// rest, and the round is left short.
 pub fn Floor.step_back(
   edit self,
   name: Name,
@@ -534,12 +534,12 @@ pub fn Floor.step_back(
   }
 
   // A repeat changes nothing, whatever has been loaded since. Anything else needs a higher edition
-  // of the current round, and an earlier turn.
+  // of the current round, and one of its turns.
   claim match (old self).round_at(name) {
     some(current) if number == current.number and edition == current.edition =>
       self == old self and succeeds == (current.is_from_back and turn == current.kept)
     some(current) if number == current.number and edition > current.edition =>
-      succeeds == (turn < current.loaded)
+      succeeds == (turn <= current.turns.size)
     else => fails
   }
 
@@ -547,7 +547,7 @@ pub fn Floor.step_back(
   claim if (old self).round_at(name) is some(current)
       and number == current.number
       and edition > current.edition
-      and turn < current.loaded {
+      and turn <= current.turns.size {
     every plates in @stock {
       every turns in turn..=current.turns.size {
         needed = current.stack_after(turns).count(plate => plate == plates.weight)
@@ -586,7 +586,7 @@ pub fn Floor.step_back(
     return current
   }
 
-  if turn >= current.loaded { fail :turns }
+  if turn > current.turns.size { fail :turns }
 
   free = @free_for(at)
   round = match first_missing_plate(current, turn, free) {

@@ -383,11 +383,11 @@ fn floor_loaded_to(turn: TurnNumber) -> Floor {
   floor
 }
 
-test "a back holds the plates from its turn on again" {
-  var floor = floor_loaded_to(3)
-  turn = each(0..=2)
+test "a back holds just the plates from its turn on, whichever turn was loaded" {
+  var floor = floor_loaded_to(each(0, 1, 2, 3))
+  turn = each(0..=3)
   expect floor.step_back("a", 2, 7, u32(turn), noon).loaded == turn
-  left_for_b: List<Amount> = [20, 20, 40]
+  left_for_b: List<Amount> = [20, 20, 40, 80]
   expect floor.lift("b", 1, 80) == left_for_b[turn]
 }
 
@@ -396,19 +396,18 @@ test "a back is refused for the first reason that fits, and changes nothing" {
   _ = floor.step_back("a", 2, 5, 2, noon)
   expect floor.lift("b", 1, 40) == 40
   before = copy floor
-  expect floor.step_back("z", 1, 4, 3, noon) fails :unknown_station
-  expect floor.step_back("a", 1, 4, 3, noon) fails :stale(2)
-  expect floor.step_back("a", 3, 4, 3, noon) fails :no_plan
-  expect floor.step_back("a", 2, 4, each(1, 3), noon) fails :edition(5)
-  expect floor.step_back("a", 2, 5, each(1, 3), noon) fails :changed
-  expect floor.step_back("a", 2, 6, each(2, 3, 4294967295), noon) fails :turns
+  expect floor.step_back("z", 1, 4, 4, noon) fails :unknown_station
+  expect floor.step_back("a", 1, 4, 4, noon) fails :stale(2)
+  expect floor.step_back("a", 3, 4, 4, noon) fails :no_plan
+  expect floor.step_back("a", 2, 4, each(1, 3, 4), noon) fails :edition(5)
+  expect floor.step_back("a", 2, 5, each(1, 3, 4), noon) fails :changed
+  expect floor.step_back("a", 2, 6, each(4, 4294967295), noon) fails :turns
   expect floor == before
   expect floor.step_back("a", 2, 6, 1, noon).missing_plate() == 10
 }
 
-test "a round with nothing loaded can't step back, and no back made edition 0" {
+test "no back made edition 0, so none repeats it" {
   var floor = floor_working_down()
-  expect floor.step_back("a", 2, 1, 0, noon) fails :turns
   expect floor.step_back("a", 2, 0, 0, noon) fails :changed
 }
 
@@ -491,9 +490,10 @@ test "a short round keeps its plates, and takes no more, until its station moves
   expect floor.lift("b", 2, 80) == 40
 }
 
-test "an amend, a clear, or a load of the furthest turn or a later one ends a shortage" {
+test "an amend, a clear, or a load or back of the furthest turn or a later one ends a shortage" {
   var floor = floor_left_short()
-  match each("amend", "clear", "load") {
+  match each("amend", "back", "clear", "load") {
+    "back" => expect floor.step_back("a", 1, 3, each(2, 3), noon).shortage is none
     "amend" => expect floor.amend("a", 1, 3, 2, [], noon).shortage is none
     "clear" => floor.clear("a", 1, noon)
     else => floor.load("a", 1, 2, each(2, 3), noon)

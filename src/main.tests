@@ -464,8 +464,7 @@ test "two stations step back, through late requests and a restart" {
       ("back a 2 1 0", "a 2 edition latest=2"),
       ("back a 2 2 0", "a 2 changed"),
       ("amend a 2 2 1 ann=60 ed=80", "a 2 changed"),
-      ("back a 2 3 2", "a 2 turns"),
-      ("back a 2 3 3", "a 2 turns"),
+      ("back a 2 3 4", "a 2 turns"),
     ] {
       expect_refused(request, why)
       expect send("stock") == stock and send("show a") == shown
@@ -553,10 +552,9 @@ test "a back that can't be saved changes nothing, but a repeat of one that was i
 test "after a refused back, an amend of a higher edition makes its late copies harmless" {
   with_two_rounds(() => {
     _ = send("load a 2 0 1")
-    expect_refused("back a 2 1 1", "a 2 turns")
-    expect send("amend a 2 2 1 ann=60") == edition_of_a(2)[..3]
-    expect send("load a 2 2 2") == ["loaded a 2 2 2"]
-    expect_refused("back a 2 1 1", "a 2 edition latest=2")
+    expect_refused("back a 2 1 3", "a 2 turns")
+    expect send("amend a 2 2 2 ed=80") == edition_of_a(2)
+    expect_refused("back a 2 1 3", "a 2 edition latest=2")
   })
 }
 
@@ -567,6 +565,10 @@ const heavy_then_empty: List<Text> = [
   "turn ann target=80 weight=80 exact remove=- add=- stack=20,10",
   "turn bo target=20 weight=20 exact remove=10,20 add=- stack=-",
 ]
+
+fn heavy_then_empty_at(edition: Int) -> List<Text> {
+  ["{heavy_then_empty[0]} edition={edition}"] + heavy_then_empty[1..]
+}
 
 // Station a has 20,10 on its bar for ann, and bo's turn with the empty bar is still to come.
 fn with_heavy_then_empty(scenario: fn()) {
@@ -602,12 +604,10 @@ test "a back that finds its 10s gone still keeps the 20s that are on the bar" {
 
 test "a late copy of a back to the furthest turn doesn't take back the next" {
   with_heavy_then_empty(() => {
-    first = send("back a 4 1 1")
-    edition = if first[0].starts_with("round") { 1 } else { 0 }
-    expect send("load a 4 {edition} 2") == ["loaded a 4 {edition} 2"]
-    copied = send("back a 4 1 1")
-    expect send("show a").last() == "loaded a 4 1 2"
-    expect copied == first
+    expect send("back a 4 1 1") == heavy_then_empty_at(1)
+    expect send("load a 4 1 2") == ["loaded a 4 1 2"]
+    expect send("back a 4 1 1") == heavy_then_empty_at(1)
+    expect send("show a") == heavy_then_empty_at(1) + ["loaded a 4 1 2"]
   })
 }
 
@@ -809,7 +809,7 @@ fn Class.follow_turn_by_turn(self, seed: Int, sends_back: Bool) -> Tally {
   with_gym(@gym_file(), () => {
     for number in 1..=3 * @requests {
       station = station_names[rng.below(3)]
-      choice = rng.below(if sends_back { 7 } else { 5 })
+      choice = rng.below(if sends_back { 8 } else { 5 })
       (request, reply) = match referee.progress(station) {
         some(at) if choice < 2 => {
           turn = rng.below(at.lifters.size + 1)
@@ -828,8 +828,10 @@ fn Class.follow_turn_by_turn(self, seed: Int, sends_back: Bool) -> Tally {
           tally.improved += referee.amend(station, edition, turn, targets, answer)
           (amend, answer)
         }
-        some(at) if choice > 4 and at.loaded > 0 => {
-          (edition, turn) = (at.edition + 1 + rng.below(2), rng.below(at.loaded))
+        some(at) if choice > 4 => {
+          edition = at.edition + 1 + rng.below(2)
+          is_earlier = choice < 7 and at.loaded > 0
+          turn = rng.below(if is_earlier { at.loaded } else { at.lifters.size + 1 })
           back = "back {station} {at.round} {edition} {turn}"
           answer = send(back)
           if referee.step_back(station, edition, turn, answer) {

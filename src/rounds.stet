@@ -152,7 +152,7 @@ pub fn Round.with_loaded(self, turn: Size) -> Round {
   Round { ..self, loaded: turn, shortage: @missing_plate().map(plate => Shortage.over(plate)) }
 }
 
-// The same turns as another edition, in which those after `turn` haven't been loaded.
+// The same turns as another edition, in which `turn` is the furthest loaded.
 pub fn Round.stepped_back(self, edition: Edition, turn: Size) -> Round {
   require turn <= @turns.size
 
