@@ -30,7 +30,7 @@ Rules 7 and 10 are about copies of requests that were carried out. A refusal cha
 - No rest is promised between rounds, so whoever lifts last in one is often first in the next.
 - A plate with no partner is never used, though `stock` counts it as free.
 - A stack has at most one plate more than the fewest free ones that make its weight, unless they're all on the bar when the round starts, or at the TURN of the amend that planned it. That costs some changes, but leaves small plates for other stations.
-- Making each lifter's target comes before saving changes. Between plans with equally few changes, the one that holds fewer plates wins.
+- Making each lifter's target comes before saving changes. Among the plans that the search finds, a tie for the fewest changes goes to the one that holds fewer plates. The search can miss a plan that would hold fewer still.
 - Lifters who get the same weight go one after another, in the order that they were sent. After an amend, that holds among the lifters that it listed.
 - A `back` needs the plates of its TURN and of every later turn, and never plans a substitute. If several weights are short, `short` names the one in the earliest turn, and the innermost there.
 - An `amend` that lists more than 8 lifters is refused with `turns`, though such a `plan` is `malformed`. Listing a name twice is `malformed` in both.
