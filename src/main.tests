@@ -611,6 +611,137 @@ test "a late copy of a back to the furthest turn doesn't take back the next" {
   })
 }
 
+fn has_all_free() -> Bool { [20, 10, 5].all(weight => has_free(weight, 2)) }
+
+test "two stations recover from slips, through late requests and a restart" {
+  with_two_rounds(() => {
+    // This is where "two stations step back" leaves them.
+    for request in [
+      "clear b 2",
+      "amend a 2 6 0 bo=60",
+      "plan b 3 cy=30",
+      "amend b 3 1 1 di=20",
+      "back b 3 2 1",
+    ] {
+      expect not send(request)[0].starts_with("refused")
+    }
+
+    shown_b = send("show b")
+    expect send("plan b 4 cy=20") == ["refused b 4 unfinished", "request plan b 4 cy=20"]
+    expect send("show b") == shown_b and has_free(5, 0)
+    expect_refused("plan a 3 ann=10", "a 3 unfinished")
+    expect send("load b 3 2 2") == ["loaded b 3 2 2"]
+    for number in [4, 5] {
+      expect send("plan b {number} cy=20") == [
+        "round b {number} bar=20 start=-",
+        "turn cy target=20 weight=20 exact remove=- add=- stack=-",
+      ]
+    }
+
+    expect send("load a 2 6 1") == ["loaded a 2 6 1"]
+    expect send("plan a 3 ann=80")[1].ends_with(" stack=20,10")
+    expect send("plan a 4 ann=80 bo=20") == heavy_then_empty
+    expect send("load a 4 0 2") == ["loaded a 4 0 2"]
+    expect send("plan b 6 cy=40")[1].ends_with(" stack=10")
+    short: List<Text> = ["short a 4 1 plate=10"]
+    expect send("back a 4 1 1") == short
+    expect has_free(20, 0) and has_free(10, 0) and has_free(5, 2)
+    expect send("plan b 7 di=60") == [
+      "round b 7 bar=20 start=10",
+      "turn di target=60 weight=50 SUBSTITUTE remove=- add=5 stack=10,5",
+    ]
+
+    power_loss()
+    start([])
+    shown = heavy_then_empty_at(1) + ["loaded a 4 1 2"]
+    expect send("show a") == shown + short
+    expect_refused("plan a 5 ann=30", "a 5 unfinished")
+    expect_refused("load a 4 0 2", "a 4 edition latest=1")
+    expect send("load a 4 1 1") == ["loaded a 4 1 1"]
+    expect send("back a 4 1 1") == short
+    expect_refused("back a 4 1 0", "a 4 changed")
+    expect_refused("amend a 4 2 1 bo=20", "a 4 behind loaded=2")
+    expect send("show a") == shown + short and has_free(20, 0)
+
+    expect send("load a 4 1 2") == ["loaded a 4 1 2"]
+    expect has_free(20, 2) and send("show a") == shown
+    expect send("clear b 7") == ["cleared b 7"]
+    expect send("back a 4 1 1") == short and has_all_free()
+    expect send("back a 4 2 1") == heavy_then_empty_at(2) and has_free(20, 0) and has_free(10, 0)
+
+    expect send("back a 4 3 1") == heavy_then_empty_at(3)
+    expect send("load a 4 3 2") == ["loaded a 4 3 2"]
+    expect send("back a 4 3 1") == heavy_then_empty_at(3)
+    expect send("show a").last() == "loaded a 4 3 2"
+
+    expect_refused("back a 4 4 3", "a 4 turns")
+    expect send("back a 4 4 0") == heavy_then_empty_at(4)
+    expect_refused("plan a 5 ann=30", "a 5 unfinished")
+    expect send("back a 4 5 2") == heavy_then_empty_at(5)
+    expect send("show a").last() == "loaded a 4 5 2" and has_all_free()
+
+    expect send("amend  a  4  6  2  cy=10.0\n")
+      == ["refused a 4 under-bar lifter=cy bar=20", "request amend a 4 6 2 cy=10.0"]
+    expect send("show z") == ["refused z - unknown-station", "request show z"]
+
+    expect send("plan a 5 ann=30 bo=40")[0] == "round a 5 bar=20 start=-"
+    expect send("load a 5 0 1") == ["loaded a 5 0 1"]
+    expect send("clear a 5") == ["cleared a 5"]
+  })
+}
+
+test "after a late copy of an unfinished plan, a display can still get the round that it wants" {
+  with_heavy_then_empty(() => {
+    expect_refused("plan a 5 ann=60", "a 5 unfinished")
+    _ = send("load a 4 0 2")
+    _ = send("plan a 5 ann=60")  // This is the late copy.
+    expect_refused("plan a 5 ann=30", "a 5 changed")
+    expect send("amend a 5 1 0 ann=30")[1].ends_with(" remove=- add=5 stack=5")
+  })
+}
+
+// Station a has loaded its empty bar by mistake, and b has been given the 10s.
+fn with_tens_gone(scenario: fn()) {
+  with_heavy_then_empty(() => {
+    _ = send("load a 4 0 2")
+    expect send("plan b 6 cy=40")[1].ends_with(" stack=10")
+    scenario()
+  })
+}
+
+test "when a short back and a plan ask for the same plates at once, only one gets them" {
+  with_tens_gone(() => {
+    replies = simulate(only: [], () => send_together(["back a 4 1 1", "plan b 7 di=60"]))
+    is_taken = replies[1][1].ends_with(" stack=20")
+    expect replies[0] == ["short a 4 1 plate={if is_taken { 20 } else { 10 }}"]
+    _ = send("clear b 7")
+    expect has_free(20, if is_taken { 2 } else { 0 }) and has_free(10, 2)
+  })
+}
+
+test "whatever fails, a short that was answered or shown is kept, and so are its plates" {
+  with_tens_gone(() => {
+    replies = simulate(() => send_together(["back a 4 1 1", "show a", "back a 4 1 1"]))
+    power_loss()
+    start([])
+    if replies.any(reply => reply.has("short a 4 1 plate=10")) {
+      expect send("show a").last() == "short a 4 1 plate=10" and has_free(20, 0)
+    }
+  })
+}
+
+test "a shortage neither begins nor ends unless that's saved" {
+  with_tens_gone(() => {
+    set_disk_fault(:full)
+    expect send("back a 4 1 1") == ["retry a 4"] and has_free(20, 2)
+    set_disk_fault(:ok)
+    expect send("back a 4 1 1") == ["short a 4 1 plate=10"]
+    set_disk_fault(:full)
+    expect send("load a 4 1 2") == ["retry a 4"] and has_free(20, 0)
+    expect send("back a 4 1 1") == ["short a 4 1 plate=10"]
+  })
+}
+
 // ## Whose refusal it is
 
 // The words of any request about a round near this one. Some numbers have zeros to spare.
