@@ -15,9 +15,14 @@ const plate_weights = List.filled_by(16, i => 3000 + 100 * i + 7 * i * i % 100)
 
 fn decimal(hundredths: Int) -> Text { "{hundredths / 100}.{(hundredths % 100).zero_pad(2)}" }
 
-// There are enough of each plate for every station to fill its bar with them.
-fn largest_gym() -> Text {
-  plates = plate_weights.map(weight => "\{\"weight\":{decimal(weight)},\"count\":65535}")
+// This is enough of each plate for every station to fill its bar with them.
+const plenty = 65535
+
+fn largest_gym(counts: [Int]) -> Text {
+  plates = List.filled_by(
+    plate_weights.size,
+    i => "\{\"weight\":{decimal(plate_weights[i])},\"count\":{counts[i]}}",
+  )
   bars = List.filled_by(stations, i => "\{\"name\":\"{long_name(i)}\",\"bar\":20}")
   "\{\"plates\":[{plates.join(",")}],\"stations\":[{bars.join(",")}]}"
 }
@@ -124,14 +129,14 @@ fn plan_round(port: net.Port, round: Int) -> List<Text> {
 fn amend_load_and_step_back(port: net.Port) -> List<Text> {
   possible = possible_weights()
   tasks.map_index(stations, station => {
-    edition = "{long_name(station)} 2 4294967294"
+    edition = "{long_name(station)} 2 4294967293"
     plan = ask(port, "amend {edition} 0 {lifter_words(station, 3)}")
     check_plan(plan, station, 3, possible)
     _ = load_last_turn(port, edition)
 
-    last_edition = "{long_name(station)} 2 4294967295"
+    last_edition = "{long_name(station)} 2 4294967294"
     stepped_back = ask(port, "back {last_edition} 0")
-    if stepped_back != plan.replace("=4294967294", "=4294967295") { panic("back changed a turn") }
+    if stepped_back != plan.replace("=4294967293", "=4294967294") { panic("back changed a turn") }
     if ask(port, "show {long_name(station)}") != stepped_back { panic("a turn is still loaded") }
     stepped_back + load_last_turn(port, last_edition)
   })
@@ -143,9 +148,36 @@ fn load_last_turn(port: net.Port, edition: Str) -> Text {
   loaded
 }
 
+// How many single plates of each weight the stations hold.
+fn held_counts(port: net.Port) -> List<Int> {
+  stock = ask(port, "stock")
+  stock.lines()[1..=plate_weights.size].map(line => plenty - field(line, "free")[0] / 100)
+}
+
+// With no plates to spare, every station at once steps back to the start, and then sends the
+// longest request for the next round. Returns the replies to the backs.
+fn step_back_short(port: net.Port) -> List<Text> {
+  tasks.map_index(stations, station => {
+    edition = "{long_name(station)} 2 4294967295"
+    reply = ask(port, "back {edition} 0")
+    if not reply.starts_with("short {edition} plate=") { panic("not short: {reply}") }
+    if not ask(port, "show {long_name(station)}").ends_with(reply) { panic("show isn't short") }
+
+    too_soon = "plan {long_name(station)} 3 ann="
+    longest = too_soon + "60".pad_start(1024 - too_soon.size, '0')
+    refusal = ask(port, longest)
+    if refusal != "refused {long_name(station)} 3 unfinished\nrequest {longest}\n" {
+      panic("not unfinished: {refusal}")
+    }
+
+    reply
+  })
+}
+
 fn main() {
   port = settings.port("PORT") else panic("PORT isn't set")
-  io.save("gym.json", largest_gym())
+  plentiful_gym = largest_gym(List.filled(plate_weights.size, plenty))
+  io.save("gym.json", plentiful_gym)
 
   first_run = start_server(port)
   _ = plan_round(port, 1)
@@ -160,14 +192,26 @@ fn main() {
   }
 
   amended = amend_load_and_step_back(port)
+  held = held_counts(port)
   _ = exec.stop(second_run, :kill, 10s)
 
+  io.save("gym.json", largest_gym(held))
   third_run = start_server(port)
   for station, shown in amended {
     if ask(port, "show {long_name(station)}") != shown { panic("a restart undid progress") }
+  }
+
+  shorts = step_back_short(port)
+  _ = exec.stop(third_run, :kill, 10s)
+
+  io.save("gym.json", plentiful_gym)
+  fourth_run = start_server(port)
+  if step_back_short(port) != shorts { panic("a restart changed a short") }
+  if held_counts(port) != held { panic("a repeated back took plates") }
+  for station in 0..stations {
     if not ask(port, "clear {long_name(station)} 2").starts_with("cleared") { panic("not cleared") }
   }
 
-  if ask(port, "stock").count("free=65535") != 16 { panic("some plates weren't freed") }
-  if exec.stop(third_run, :term, 10s) is not :exited(0) { panic("the server didn't stop cleanly") }
+  if ask(port, "stock").count("free={plenty}") != 16 { panic("some plates weren't freed") }
+  if exec.stop(fourth_run, :term, 10s) is not :exited(0) { panic("the server didn't stop cleanly") }
 }
