@@ -57,7 +57,7 @@ Each list of plates is for **each end** of the bar, and `-` is an empty one. `st
 
 A round's first plan is edition 0. TURN counts turns in lifting order from 1, and 0 is the round's start.
 
-A station holds every plate that appears in its plan, until it asks for a higher round or is cleared. After a `load`, it holds only the plates of that turn's stack and of its later turns. Turns may be skipped, and a repeat or an earlier TURN is answered and changes nothing. A display needn't send `load` at all.
+A station holds every plate that appears in its plan, until it asks for a higher round or is cleared. After a `load`, it holds only the plates of that turn's stack and of its later turns. Turns may be skipped, and a repeat or an earlier TURN is answered and changes nothing, except that naming the furthest turn again ends a shortage (see `back`). A display needn't send `load` at all.
 
 An `amend` says the same of its TURN, and replaces all later turns with the lifters listed, or with none. The turns up to TURN stay as they were. The rest are planned from TURN's stack, with the plates that other stations don't hold now, so listing the same targets can improve a substitute. EDITION has to be higher than the round's, and may skip. An exact repeat gets the same reply and changes nothing, even after a later `load`.
 
@@ -122,7 +122,7 @@ Requests
 - A refusal changes nothing, and a request changes only the station that it names.
 - A known station's new round is refused with `unfinished` in the cases given above. Otherwise it's refused only for a target that's under its bar.
 - While a station is on a round, a repeat of its `plan` gets the same plan, or is refused once the round is past edition 0. A `plan` or a `clear` for an earlier round is refused.
-- A `load` works for any turn of the station's current round and edition, and for nothing else. It leaves the plan as it was, and never moves the furthest loaded turn back. It ends a shortage if it names that turn or a later one, and otherwise changes nothing.
+- A `load` works for any turn of the station's current round and edition, and for nothing else. It leaves the plan as it was, and never moves the furthest loaded turn back. Once it has named that turn or a later one, the round isn't short. Naming an earlier one changes nothing.
 - An `amend` or a `back` of a lower edition or another round is refused, and one of the current edition changes nothing. Once a `back` has got its round or `short`, no copy of it changes anything in that round.
 - An `amend` keeps the turns up to its TURN, and never replaces one that's loaded. Nobody who has a kept turn gets a second. Nobody whose target is the same gets less than in the edition that it replaces.
 - An `amend` of a higher edition is refused only in the cases given above for `behind`, `turns`, `already-lifted` and `under-bar`, and never for lack of plates.
@@ -147,9 +147,9 @@ The server
 - They don't limit time or memory, and they assume that the planner has room for its calls, which nest once for each kind of plate.
 
 **Only tested:**
-- The text of the replies. A referee that calls none of the server's code follows whole classes, in kilograms, in pounds, and with 16 kinds of plate on full bars. It checks every plan, amend and back, and sets `stock` and `show` beside its own count after each request, with late copies and power failures in between. [test/run.stet](test/run.stet) follows the built server's plans for the largest gym.
+- The text of the replies, including each refusal's `request` line. A referee that calls none of the server's code follows whole classes, in kilograms, in pounds, and with 16 kinds of plate on full bars. It checks every plan, amend and back, and sets `stock` and `show` beside its own count after each request, with late copies and power failures in between. [test/run.stet](test/run.stet) follows the built server's plans for the largest gym.
 - Which reason a `load`, an `amend` or a `back` is refused for, and which plate `short` names.
 - That a late `plan` or `clear` changes no round when classes count from 1 again. A display in the test resends each request until it works, and each datagram is lost or takes under a minute.
 - That changes are few. The search is bounded, so it can miss the best plan. Against an exhaustive search of the stacks that NOTES.md allows, at least 95% of the test's rounds have the fewest moves, and none is more than three over. That test uses small kilogram gyms.
 - Reading requests and the gym's file, and that a changed file is accepted if it leaves what's in use.
-- That a plan, a load, an amend or a back is saved before any reply shows it, and survives crashes, power failures and a full disk.
+- That a plan, a load, an amend or a back, even a short one, is saved before any reply shows it, and survives crashes, power failures and a full disk.
