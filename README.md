@@ -57,7 +57,7 @@ Each list of plates is for **each end** of the bar, and `-` is an empty one. `st
 
 A round's first plan is edition 0. TURN counts turns in lifting order from 1, and 0 is the round's start.
 
-A station holds every plate that appears in its plan, until it asks for a higher round or is cleared. After a `load`, it holds only the plates of that turn's stack and of its later turns. Turns may be skipped, and a repeat or an earlier TURN is answered and changes nothing, except that naming the furthest turn again ends a shortage (see `back`). A display needn't send `load` at all.
+A station holds every plate that appears in its plan, until it asks for a higher round or is cleared. After a `load`, it holds only the plates of that turn's stack and of its later turns. Turns may be skipped, and a repeat or an earlier TURN is answered and changes nothing, except that naming the furthest turn again ends a shortage (see `back`). A display needn't send `load` at all. A silent station keeps its plates, since no timer takes them back.
 
 An `amend` says the same of its TURN, and replaces all later turns with the lifters listed, or with none. The turns up to TURN stay as they were. The rest are planned from TURN's stack, with the plates that other stations don't hold now, so listing the same targets can improve a substitute. EDITION has to be higher than the round's, and may skip. An exact repeat gets the same reply and changes nothing, even after a later `load`.
 
@@ -92,7 +92,7 @@ These are the other replies. A refusal changes nothing, and gives the first reas
 | `refused STATION ROUND unfinished` | A `plan` is for a later round, but the current one is short. Or it's past turn 0 or edition 0, and its last turn isn't loaded |
 | `refused STATION ROUND under-bar lifter=NAME bar=WEIGHT` | The empty bar is heavier than that lifter's target |
 | `retry STATION ROUND` | The server couldn't be sure that it saved the change. Send it again |
-| `malformed MESSAGE` | The message says what was expected |
+| `malformed MESSAGE` | The message says what was expected. This is also the reply to a `plan` or an `amend` that lists a name twice, and to a `plan` that hasn't 1 to 8 lifters |
 
 A datagram gets no reply if it doesn't begin with a command, or is over 1,024 bytes. A reply always fits in 8 KB.
 
