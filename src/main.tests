@@ -742,6 +742,65 @@ test "a shortage neither begins nor ends unless that's saved" {
   })
 }
 
+test "a repeat, a short round and a clear of a round to come get their answers" {
+  with_gym(one_pair_each, () => {
+    expect send("clear a 5") == ["cleared a 5"] and send("clear b 7") == ["cleared b 7"]
+    for bo in ["60", "60.0"] {
+      expect send("plan a 6 bo={bo} ann=60 cy=70") == [
+        "round a 6 bar=20 start=-",
+        "turn bo target=60 weight=60 exact remove=- add=20 stack=20",
+        "turn ann target=60 weight=60 exact remove=- add=- stack=20",
+        "turn cy target=70 weight=70 exact remove=- add=5 stack=20,5",
+      ]
+    }
+
+    expect_refused("plan a 6 ann=60 bo=60 cy=70", "a 6 changed")
+
+    nine = List.filled_by(9, at => "lifter{at}=60").join(" ")
+    expect send("plan a 7 {nine}") == ["malformed a round has 1 to 8 lifters"]
+    expect_refused("amend a 6 1 0 {nine}", "a 6 turns")
+    expect send("amend a 6 1 0 di=60 di=70") == ["malformed each lifter needs a different name"]
+
+    expect send("load a 6 0 0") == ["loaded a 6 0 0"]
+    anns_turn: Text = "turn ann target=20 weight=20 exact remove=5,20 add=- stack=-"
+    expect send("plan a 7 ann=20") == ["round a 7 bar=20 start=20,5", anns_turn]
+    expect send("load a 7 0 1") == ["loaded a 7 0 1"]
+    expect send("plan b 8 cy=90")[1].ends_with(" stack=20,10,5")
+    expect send("back a 7 1 0") == ["short a 7 1 plate=20"]
+
+    expect send("amend b 8 1 0 cy=30")[1].ends_with(" stack=5")
+    expect send("back a 7 1 0") == ["short a 7 1 plate=20"] and has_free(20, 2)
+    expect send("back a 7 2 0") == ["short a 7 2 plate=5"] and has_free(20, 0)
+
+    power_loss()
+    start([])
+    expect send("show a") == [
+      "round a 7 bar=20 start=20,5 edition=2",
+      anns_turn,
+      "loaded a 7 2 1",
+      "short a 7 2 plate=5",
+    ]
+    expect send("amend a 7 3 1 bo=40") == [
+      "round a 7 bar=20 start=20,5 edition=3",
+      anns_turn,
+      "turn bo target=40 weight=40 exact remove=- add=10 stack=10",
+    ]
+    expect has_free(20, 2) and send("show a").last() == "loaded a 7 3 1"
+    expect_refused("back a 7 2 0", "a 7 edition latest=3")
+
+    expect send("clear a 9") == ["cleared a 9"]
+    expect_refused("plan a 8 ann=30", "a 8 stale latest=9")
+    expect_refused("back a 7 4 0", "a 7 stale latest=9")
+    expect send("stock") == [
+      "inventory",
+      "plate 20 owned=2 free=2",
+      "plate 10 owned=2 free=2",
+      "plate 5 owned=2 free=0",
+      "busy b 8",
+    ]
+  })
+}
+
 // ## Whose refusal it is
 
 // The words of any request about a round near this one. Some numbers have zeros to spare.
