@@ -1083,3 +1083,78 @@ test "a class can step back too, unless its plates have gone" {
   tally = class.follow_turn_by_turn(each(1, 2), sends_back: true)
   expect tally.stepped_back > 0 and tally.plates_gone > 0
 }
+
+// ## An older server's data
+
+// The server wrote this when saved/0006 was its layout. Each station is named for the state of its
+// round, and `moved_on` has ended a shortage with a load.
+const old_data = embed "../test/saved_by_layout_6/"
+
+const old_gym = `
+  {
+    "plates": [{"weight": 20, "count": 4}, {"weight": 10, "count": 4}, {"weight": 5, "count": 2}],
+    "stations": [
+      {"name": "planned", "bar": 20}, {"name": "amended", "bar": 20},
+      {"name": "stepped", "bar": 20}, {"name": "short", "bar": 20},
+      {"name": "moved_on", "bar": 20}, {"name": "new", "bar": 20}
+    ]
+  }
+  `
+
+// These are the replies that the older server gave.
+fn expect_old_rounds() {
+  planned: List<Text> = [
+    "round planned 1 bar=20 start=-",
+    "turn ed target=40 weight=40 exact remove=- add=10 stack=10",
+  ]
+  expect send("plan planned 1 ed=40") == planned
+  expect send("show planned") == planned + ["loaded planned 1 0 1"]
+
+  amended: List<Text> = [
+    "round amended 1 bar=20 start=- edition=1",
+    "turn flo target=20 weight=20 exact remove=- add=- stack=-",
+    "turn gus target=40 weight=40 exact remove=- add=10 stack=10",
+  ]
+  expect send("amend amended 1 1 1 gus=40") == amended
+  expect_refused("back amended 1 1 1", "amended 1 changed")
+  expect send("show amended") == amended + ["loaded amended 1 1 2"]
+
+  stepped: List<Text> = [
+    "round stepped 1 bar=20 start=- edition=1",
+    "turn hal target=20 weight=20 exact remove=- add=- stack=-",
+    "turn ida target=30 weight=30 exact remove=- add=5 stack=5",
+  ]
+  expect send("back stepped 1 1 0") == stepped
+  expect_refused("amend stepped 1 1 0 hal=20 ida=30", "stepped 1 changed")
+  expect send("show stepped") == stepped + ["loaded stepped 1 1 1"]
+
+  for station in ["short", "moved_on"] {
+    expect send("back {station} 1 2 1") == ["short {station} 1 2 plate=10"]
+    expect_refused("back {station} 1 2 2", "{station} 1 changed")
+  }
+
+  expect send("show short")[3..] == ["loaded short 1 2 2", "short short 1 2 plate=10"]
+  expect send("show moved_on")[3..] == ["loaded moved_on 1 2 2"]
+  expect_refused("plan short 2 ann=80", "short 2 unfinished")
+  expect send("stock")[1..4]
+    == ["plate 20 owned=4 free=2", "plate 10 owned=4 free=0", "plate 5 owned=2 free=0"]
+}
+
+test "an older server's data opens, and its rounds and repeats get the same answers" {
+  paths = old_data.map(((name, _)) => "data/{name}")
+  files: List<(Str, [u8])> = List.filled_by(paths.size, at => (paths[at][..], old_data[at].1[..]))
+  scenarios.run(
+    main,
+    settings: ["--listen", "127.0.0.1:8090", "--gym", "gym.json"],
+    files: files + [("gym.json", old_gym.bytes)],
+    () => {
+      expect_old_rounds()
+
+      // Any change saves the whole floor again, in today's layout.
+      expect send("clear new 1") == ["cleared new 1"]
+      power_loss()
+      start([])
+      expect_old_rounds()
+    },
+  )
+}

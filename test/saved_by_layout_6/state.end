@@ -1,0 +1,2 @@
+
+790995895 8215 23 2 1728
