@@ -7,7 +7,7 @@ A UDP server that tells a barbell class which plates to load. Each station's dis
     stet build
     tmp/main --listen 127.0.0.1:9000 --gym gym.json
 
-[gym.json](gym.json) is a sample. It lists each weight of plate with how many single plates the gym owns, and each station with the weight of its empty bar and collars. Use kilograms or pounds, but the same throughout. The stations' rounds are saved in `data/`, or in the folder that `--data` names, so a restart doesn't interrupt a class. An older server's data still opens. But a server from before `load`, `amend`, `back` or `short` was added won't start on data in which that has been used.
+[gym.json](gym.json) is a sample. It lists each weight of plate with how many single plates the gym owns, and each station with the weight of its empty bar and collars. Use kilograms or pounds, but the same throughout. The stations' rounds are saved in `data/`, or in the folder that `--data` names, so a restart doesn't interrupt a class. An older server's data still opens. But an older server won't start once this one has saved a change, so copy the folder before you upgrade if you may want to go back.
 
 For real displays, listen on the gym's own network. There's no sign-in, so anyone on that network can act for any station. Only loopback, private and link-local addresses are answered.
 

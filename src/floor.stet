@@ -83,7 +83,7 @@ fn Activity.may_follow(self, round: Round) -> Bool {
 // short round's station reported its back's turn.
 fn is_left_by(stack: Stack, round: Round) -> Bool {
   has_reported = round.loaded > 0 or round.edition > 0
-  reported = if round.is_short() { round.kept } else { round.loaded }
+  reported = if round.is_short() { round.origin.turn() } else { round.loaded }
   stack == round.stack_after(round.turns.size)
     and (not has_reported or stack == round.stack_after(reported))
 }
@@ -113,15 +113,12 @@ pub fn pairs_held(stations: Stations, weight: Weight) -> Size {
   stations.sum(station => station.pairs_held(weight))
 }
 
+// Whether the stock lists every plate that the station holds. The gym's file may have dropped the
+// other plates in its round, which were only for earlier turns, or which a short round lacks.
 fn Station.uses_only(self, stock: Stock) -> Bool {
   :lifting(round) = @activity else return true
-  if round.shortage is some(:open(_, free))
-      and free.any(pairs => round.pairs_held(pairs.weight) > 0 and not lists(stock, pairs.weight)) {
-    return false
-  }
-
-  every turns in round.loaded..=round.turns.size {
-    round.stack_after(turns).all(plate => lists(stock, plate))
+  every turns in 0..=round.turns.size {
+    round.stack_after(turns).all(plate => lists(stock, plate) or round.pairs_held(plate) == 0)
   }
 }
 
@@ -268,7 +265,7 @@ pub fn Floor.plan(
 
   // A new round is edition 0, and has nothing loaded, so it holds the plates that it starts with.
   claim if succeeds and (old self).round_at(name)?.number != number {
-    result.edition == 0 and result.loaded == 0 and result.shortage is none
+    result.edition == 0 and result.loaded == 0 and not result.is_short()
   }
 
   // An idle or cleared station starts from an empty bar.
@@ -332,7 +329,7 @@ fn Floor.hold(edit self, at: Size, round: Round, free: [Pairs]) {
   proved require at < @stations.size and free == @free_for(at)
   proved require loadings.can_supply(free, round.stack_after(round.loaded))
   proved require every turn in round.turns[round.loaded..] { loadings.can_supply(free, turn.stack) }
-  proved require if round.shortage is some(:open(_, were_free)) { were_free == free }
+  proved require if round.shortage is some(shortage) { shortage.free == free }
 
   planned = Station { ..@stations[at], activity: :lifting(round) }
   proof fits_what_is_free(round, free)
@@ -348,7 +345,7 @@ proof fn fits_what_is_free(round: Round, free: [Pairs]) {
   require loadings.lists_each_once(free)
     and loadings.can_supply(free, round.stack_after(round.loaded))
   require every turn in round.turns[round.loaded..] { loadings.can_supply(free, turn.stack) }
-  require if round.shortage is some(:open(_, were_free)) { were_free == free }
+  require if round.shortage is some(shortage) { shortage.free == free }
 
   claim every turns in round.loaded..=round.turns.size {
     loadings.can_supply(free, round.stack_after(turns))
@@ -423,8 +420,7 @@ pub fn Floor.amend(
   claim if succeeds {
     result.number == number
       and result.edition == edition
-      and not result.is_from_back
-      and result.kept == turn
+      and result.origin == :amend(turn)
       and result.lifters[turn..] == lifters
       and @round_at(name) == result
   }
@@ -433,11 +429,7 @@ pub fn Floor.amend(
   // That's never refused for lack of plates.
   claim match (old self).round_at(name) {
     some(current) if number == current.number and edition == current.edition => self == old self
-      and succeeds
-        == (edition > 0
-          and not current.is_from_back
-          and turn == current.kept
-          and lifters == current.lifters[turn..])
+      and succeeds == (current.origin == :amend(turn) and lifters == current.lifters[turn..])
     some(current) if number == current.number and edition > current.edition =>
       succeeds == can_amend(current, turn, lifters)
     else => fails
@@ -448,7 +440,7 @@ pub fn Floor.amend(
     result.begins_as(current, turn)
       and result.loaded == turn
       and turn >= current.loaded
-      and result.shortage is none
+      and not result.is_short()
   }
 
   // In each new turn, no stack that could have been loaded comes nearer to the lifter's target.
@@ -528,8 +520,8 @@ pub fn Floor.step_back(
   claim if succeeds {
     result.number == number
       and result.edition == edition
-      and result.is_from_back
-      and result.kept == turn
+      and result.origin is :back(named, _)
+      and named == turn
       and @round_at(name) == result
   }
 
@@ -537,7 +529,7 @@ pub fn Floor.step_back(
   // of the current round, and one of its turns.
   claim match (old self).round_at(name) {
     some(current) if number == current.number and edition == current.edition =>
-      self == old self and succeeds == (current.is_from_back and turn == current.kept)
+      self == old self and succeeds == (current.origin is :back(named, _) and named == turn)
     some(current) if number == current.number and edition > current.edition =>
       succeeds == (turn <= current.turns.size)
     else => fails
@@ -572,7 +564,7 @@ pub fn Floor.step_back(
       and result.lifters == current.lifters
       and result.turns == current.turns
       and if (old self).can_load_from(name, current, turn) {
-        result.loaded == turn and result.shortage is none
+        result.loaded == turn and result.origin is :back(_, none) and not result.is_short()
       } else {
         result.loaded == current.loaded and result.is_short()
       }

@@ -403,7 +403,7 @@ test "a back is refused for the first reason that fits, and changes nothing" {
   expect floor.step_back("a", 2, 5, each(1, 3, 4), noon) fails :changed
   expect floor.step_back("a", 2, 6, each(4, 4294967295), noon) fails :turns
   expect floor == before
-  expect floor.step_back("a", 2, 6, 1, noon).missing_plate() == 10
+  expect floor.step_back("a", 2, 6, 1, noon).origin == :back(1, 10)
 }
 
 test "no back made edition 0, so none repeats it" {
@@ -424,7 +424,7 @@ test "a back needs the plates of the turns in between, and works once they're fr
   expect floor.lift("b", 1, 60) == 60
 
   // The bar is empty at both turn 0 and turn 2.
-  expect floor.step_back("a", 1, 2, 0, noon).missing_plate() == 20
+  expect floor.step_back("a", 1, 2, 0, noon).origin == :back(0, 20)
   floor.clear("b", 1, noon)
   expect floor.step_back("a", 1, 3, 0, noon).loaded == 0
 }
@@ -432,7 +432,7 @@ test "a back needs the plates of the turns in between, and works once they're fr
 test "a back can't have a plate that the gym's file has dropped" {
   var floor = floor_loaded_to(3)
   floor.refit(Gym { ..small_gym, plates: [Plates { weight: 20, count: 2 }] })
-  expect floor.step_back("a", 2, 1, 1, noon).missing_plate() == 10
+  expect floor.step_back("a", 2, 1, 1, noon).origin == :back(1, 10)
   expect floor.step_back("a", 2, 2, 2, noon).loaded == 2
 }
 
@@ -473,7 +473,7 @@ fn floor_left_short() -> Floor {
   _ = floor.amend("a", 1, 1, 1, newcomers(2), noon)
   floor.load("a", 1, 1, 2, noon)
   expect floor.lift("b", 1, 40) == 40
-  expect floor.step_back("a", 1, 2, 1, noon).missing_plate() == 10
+  expect floor.step_back("a", 1, 2, 1, noon).origin == :back(1, 10)
   floor
 }
 
@@ -493,8 +493,8 @@ test "a short round keeps its plates, and takes no more, until its station moves
 test "an amend, a clear, or a load or back of the furthest turn or a later one ends a shortage" {
   var floor = floor_left_short()
   match each("amend", "back", "clear", "load") {
-    "back" => expect floor.step_back("a", 1, 3, each(2, 3), noon).shortage is none
-    "amend" => expect floor.amend("a", 1, 3, 2, [], noon).shortage is none
+    "back" => expect floor.step_back("a", 1, 3, each(2, 3), noon).origin is :back(_, none)
+    "amend" => expect not floor.amend("a", 1, 3, 2, [], noon).is_short()
     "clear" => floor.clear("a", 1, noon)
     else => floor.load("a", 1, 2, each(2, 3), noon)
   }
@@ -505,13 +505,13 @@ test "an amend, a clear, or a load or back of the furthest turn or a later one e
 test "a new back takes the plates that have been freed since, and can still be short of others" {
   var floor = floor_loaded_to(3)
   expect floor.lift("b", 1, 80) == 80
-  expect floor.step_back("a", 2, 1, 1, noon).missing_plate() == 20
+  expect floor.step_back("a", 2, 1, 1, noon).origin == :back(1, 20)
   _ = floor.amend("b", 1, 1, 0, [di], noon)
-  expect floor.step_back("a", 2, 1, 1, noon).missing_plate() == 20
+  expect floor.step_back("a", 2, 1, 1, noon).origin == :back(1, 20)
   expect pairs_held(floor.stations, 20) == 0
-  expect floor.step_back("a", 2, 2, 1, noon).missing_plate() == 10
+  expect floor.step_back("a", 2, 2, 1, noon).origin == :back(1, 10)
   expect pairs_held(floor.stations, 20) == 1
-  expect floor.step_back("a", 2, 3, 2, noon).shortage is none
+  expect floor.step_back("a", 2, 3, 2, noon).origin == :back(2, none)
 }
 
 test "a short round holds some of a weight if it can't have all that it needs" {
@@ -521,7 +521,7 @@ test "a short round holds some of a weight if it can't have all that it needs" {
   _ = floor.amend("a", 1, 1, 1, newcomers(1), noon)
   floor.load("a", 1, 1, 2, noon)
   expect floor.lift("b", 1, 40) == 40
-  expect floor.step_back("a", 1, 2, 1, noon).missing_plate() == 10
+  expect floor.step_back("a", 1, 2, 1, noon).origin == :back(1, 10)
   expect floor.lift("b", 2, 80) == 40
 }
 

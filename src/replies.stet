@@ -35,7 +35,7 @@ pub fn loaded(station: Name, number: RoundNumber, edition: Edition, turn: Size) 
 
 // A repeat gets the reply that the back first got, even if the round is no longer short.
 pub fn stepped_back(station: Name, current: Round) -> Text {
-  plate = current.missing_plate() else return round(station, current)
+  :back(_, some(plate)) = current.origin else return round(station, current)
   "short {station} {current.number} {current.edition} plate={format(plate)}\n"
 }
 

@@ -1,6 +1,6 @@
 // One station's plan for one round. The planner only proposes a plan. Whatever a display is told
 // comes from a Round, and this is the only module that can make one.
-part proofs/rounds
+part saved_rounds, proofs/rounds
 
 import server/store
 import ./gym { Name }
@@ -21,10 +21,29 @@ pub data Lifter { name: Name, target: Weight }
 
 pub type Lifters = List<Lifter> where 1 <= it.size <= planner.max_lifters
 
-// A back that couldn't have all of its plates. `plate` is the one that its reply names, and `free`
-// is what no other station held at that moment. It's over once the station has moved on, and is
-// then remembered only to answer a repeat.
-pub type Shortage = open(plate: Weight, free: List<Pairs>) | over(plate: Weight)
+// The request that made an edition. It's kept as long as the edition is, so that a repeat can be
+// recognized and given the same answer.
+pub type Origin =
+  | plan
+
+  // The lifters of the `kept` turns come first in the round's `lifters`, and then those that the
+  // amend listed, as they were sent.
+  | amend(kept: Size)
+
+  // If the back was answered `short`, `missing` is the plate that the reply named.
+  | back(turn: Size, missing: Weight?)
+
+// The turn that the request said was on the bar.
+pub fn Origin.turn(self) -> Size {
+  match self {
+    :plan => 0
+    :amend(turn) | :back(turn, _) => turn
+  }
+}
+
+// A round has a shortage from when a back can't have all of its plates until the station moves on.
+// `free` is what no other station held when that back came.
+pub data Shortage { free: List<Pairs> }
 
 pub type Round {
   pub readonly number: RoundNumber,
@@ -33,15 +52,15 @@ pub type Round {
   pub readonly lifters: Lifters,
   pub readonly turns: List<Turn>,
   pub readonly edition: Edition = 0,
+  pub readonly origin: Origin = :plan,
 
-  // The turn named by the amend or back that made this edition. After an amend, the lifters up to
-  // that turn come first in `lifters`, and then those that it listed, as they were sent.
-  pub readonly kept: Size = 0,
+  // These two say how far the station has got, and are all that can change within an edition.
   pub readonly loaded: Size = 0,  // the furthest turn that the station has said is on its bar
-  pub readonly is_from_back: Bool = false,  // whether a back made this edition
-  pub readonly shortage: Shortage? = none,  // none unless that back was short of plates
+  pub readonly shortage: Shortage? = none,
 }
-  claim @kept <= @loaded <= @turns.size
+  claim @origin.turn() <= @loaded <= @turns.size
+  claim (@origin is :plan) == (@edition == 0)
+  claim @shortage is none or @origin is :back(_, some(_))
 
   // Each lifter has exactly one turn.
   claim @turns.size == @lifters.size
@@ -52,8 +71,6 @@ pub type Round {
     turn.lifter < @lifters.size
       and stacks.loaded_weight(@bar, turn.stack) <= @lifters[turn.lifter].target
   }
-
-pub Round is store.Row
 
 // `free` is the plates that the station may use, including those in `start`.
 pub fn Round.plan(
@@ -69,8 +86,7 @@ pub fn Round.plan(
   claim never panics except ["deep recursion"]
   claim result.number == number and result.bar == bar
   claim result.start == start and result.lifters == lifters
-  claim result.edition == 0 and result.loaded == 0 and not result.is_from_back
-  claim result.shortage is none
+  claim result.origin is :plan and result.loaded == 0
   claim every turn in result.turns {
     planner.is_nearest(bar, free, lifters[turn.lifter].target, turn.stack)
   }
@@ -81,15 +97,15 @@ pub fn Round.plan(
 // The round with its first `kept` turns loaded, and turns for `listed` in place of the rest.
 // `free` is the plates that the station may use, including those on its bar.
 pub fn Round.amended(self, edition: Edition, kept: Size, listed: [Lifter], free: [Pairs]) -> Round {
+  proved require edition > 0
   proved require kept <= @turns.size and 1 <= kept + listed.size <= planner.max_lifters
   proved require free.size <= gym.max_plate_kinds and loadings.lists_each_once(free)
   proved require loadings.can_supply(free, @stack_after(kept))
   proved require listed.all(lifter => lifter.target >= @bar)
 
   claim never panics except ["deep recursion"]
-  claim result.edition == edition and result.kept == kept and result.loaded == kept
+  claim result.edition == edition and result.origin == :amend(kept) and result.loaded == kept
   claim result.begins_as(self, kept) and result.lifters[kept..] == listed
-  claim not result.is_from_back and result.shortage is none
   claim every turn in result.turns[kept..] {
     turn.lifter >= kept
       and planner.is_nearest(@bar, free, result.lifters[turn.lifter].target, turn.stack)
@@ -105,9 +121,8 @@ pub fn Round.amended(self, edition: Edition, kept: Size, listed: [Lifter], free:
     lifters: kept_lifters + listed,
     turns: kept_turns + new_turns,
     edition,
-    kept,
+    origin: :amend(kept),
     loaded: kept,
-    is_from_back: false,
     shortage: none,
   }
 }
@@ -142,47 +157,44 @@ fn is_fair(bar: Weight, lifters: [Lifter], turns: [Turn]) -> Bool {
 pub fn Round.with_loaded(self, turn: Size) -> Round {
   require turn <= @turns.size
 
-  // `is_same_plan` is written with this function, so it has its own claims.
-  claim result.number == @number and result.bar == @bar and result.start == @start
-  claim result.lifters == @lifters and result.turns == @turns
-  claim result.edition == @edition and result.kept == @kept
-  claim result.is_from_back == @is_from_back and result.missing_plate() == @missing_plate()
+  claim result.is_same_plan(self)
+  claim every weight: Weight { result.pairs_held(weight) <= @pairs_held(weight) }
 
   if turn < @loaded { return self }
-  Round { ..self, loaded: turn, shortage: @missing_plate().map(plate => Shortage.over(plate)) }
+  Round { ..self, loaded: turn, shortage: none }
 }
 
 // The same turns as another edition, in which `turn` is the furthest loaded.
 pub fn Round.stepped_back(self, edition: Edition, turn: Size) -> Round {
   require turn <= @turns.size
+  proved require edition > 0
 
-  Round { ..self, edition, kept: turn, loaded: turn, is_from_back: true, shortage: none }
+  Round { ..self, edition, origin: :back(turn, none), loaded: turn, shortage: none }
 }
 
 // The same turns and progress as another edition, after a back to `turn` that was short of `plate`.
 pub fn Round.left_short(self, edition: Edition, turn: Size, plate: Weight, free: [Pairs]) -> Round {
-  proved require turn <= @loaded
+  proved require edition > 0 and turn <= @loaded
 
-  Round { ..self, edition, kept: turn, is_from_back: true, shortage: :open(plate, free) }
+  Round { ..self, edition, origin: :back(turn, plate), shortage: Shortage { free } }
 }
 
-pub fn Round.is_short(self) -> Bool { @shortage is some(:open(_, _)) }
-
-// The plate that this edition's back was short of, even if the round is no longer short.
-pub fn Round.missing_plate(self) -> Weight? {
-  match try @shortage {
-    :open(plate, _) | :over(plate) => plate
-  }
-}
+pub fn Round.is_short(self) -> Bool { @shortage is not none }
 
 // Whether the station reports its turns, and hasn't said that the last one is on the bar.
 pub fn Round.is_unfinished(self) -> Bool {
   @is_short() or ((@loaded > 0 or @edition > 0) and @loaded < @turns.size)
 }
 
-// Whether two rounds differ only in what a load can change.
+// Whether two rounds are the same in all but how far the station has got.
 pub fn Round.is_same_plan(self, other: Round) -> Bool {
-  @with_loaded(@turns.size) == other.with_loaded(other.turns.size)
+  @number == other.number
+    and @bar == other.bar
+    and @start == other.start
+    and @lifters == other.lifters
+    and @turns == other.turns
+    and @edition == other.edition
+    and @origin == other.origin
 }
 
 // Whether two rounds have the same number, bar and start, and the same first `turns` turns.
@@ -200,7 +212,7 @@ pub fn Round.begins_as(self, other: Round, turns: Size) -> Bool {
 // after those that were loaded. Only one that a back made may undo progress, and it keeps every
 // turn.
 pub fn Round.continues(self, earlier: Round) -> Bool {
-  if @edition > earlier.edition and @is_from_back {
+  if @edition > earlier.edition and @origin is :back(_, _) {
     return @turns.size == earlier.turns.size and @begins_as(earlier, @turns.size)
   }
 
@@ -210,11 +222,13 @@ pub fn Round.continues(self, earlier: Round) -> Bool {
 
 // Whether this edition came from an amend with that turn and those lifters.
 pub fn Round.came_from_amend(self, turn: Size, listed: [Lifter]) -> Bool {
-  @edition > 0 and not @is_from_back and turn == @kept and listed == @lifters[@kept..]
+  @origin is :amend(kept) and turn == kept and listed == @lifters[kept..]
 }
 
 // Whether this edition came from a back to that turn.
-pub fn Round.came_from_back(self, turn: Size) -> Bool { @is_from_back and turn == @kept }
+pub fn Round.came_from_back(self, turn: Size) -> Bool {
+  @origin is :back(named, _) and turn == named
+}
 
 // Who lifts at this position in the lifting order, which counts from 0.
 pub fn Round.lifter_at(self, at: Size) -> Lifter {
@@ -301,7 +315,7 @@ pub fn Round.pairs_held(self, weight: Weight) -> Size {
   claim if not @is_short() { result == @pairs_needed(@loaded, weight) }
 
   to_come = @pairs_needed(@loaded, weight)
-  some(:open(_, free)) = @shortage else return to_come
-  were_free = free.first_where(pairs => pairs.weight == weight)?.count else 0
-  max(to_come, min(@pairs_needed(@kept, weight), were_free))
+  shortage = @shortage else return to_come
+  were_free = shortage.free.first_where(pairs => pairs.weight == weight)?.count else 0
+  max(to_come, min(@pairs_needed(@origin.turn(), weight), were_free))
 }
