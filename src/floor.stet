@@ -111,12 +111,12 @@ fn Floor.hold(edit self, at: Size, round: Round, free: [Pairs]) {
   proved require every turn in round.turns[round.loaded..] { loadings.can_supply(free, turn.stack) }
   proved require if round.shortage is some(shortage) { shortage.free == free }
 
-  planned = Station { ..@stations[at], activity: :lifting(round) }
+  station = Station { ..@stations[at], activity: :lifting(round) }
   proof fits_what_is_free(round, free)
-  if not planned.uses_only(@stock)
-      or free.any(pairs => planned.pairs_held(pairs.weight) > pairs.count) {
-    panic("the planner used a plate that isn't free")
+  if not station.uses_only(@stock)
+      or free.any(pairs => station.pairs_held(pairs.weight) > pairs.count) {
+    panic("a round needs a plate that isn't free for its station")
   }
 
-  @stations[at] = planned
+  @stations[at] = station
 }

@@ -8,6 +8,15 @@ fn Station.current_round(self, number: RoundNumber, now: Moment) -> Round fails 
   fail :no_plan
 }
 
+// An amend or a back either asks for a higher edition, or repeats the request that made the current
+// one. Anything else is refused.
+fn is_repeat(current: Round, edition: Edition, is_same_request: Bool) -> Bool fails Refusal {
+  if edition > current.edition { return false }
+  if edition < current.edition { fail :edition(current.edition) }
+  if not is_same_request { fail :changed }
+  true
+}
+
 // Takes it that a turn's stack is on the bar, which frees the plates that only earlier turns need.
 pub fn Floor.load(
   edit self,
@@ -116,12 +125,7 @@ pub fn Floor.amend(
 
   at = @find(name)
   current = @stations[at].current_round(number, now)
-  if edition < current.edition { fail :edition(current.edition) }
-  if edition == current.edition {
-    if not current.came_from_amend(turn, lifters) { fail :changed }
-    return current
-  }
-
+  if is_repeat(current, edition, current.came_from_amend(turn, lifters)) { return current }
   if turn < current.loaded { fail :behind(current.loaded) }
   if turn > current.turns.size or not (1 <= Int(turn) + lifters.size <= planner.max_lifters) {
     fail :turns
@@ -210,12 +214,7 @@ pub fn Floor.step_back(
 
   at = @find(name)
   current = @stations[at].current_round(number, now)
-  if edition < current.edition { fail :edition(current.edition) }
-  if edition == current.edition {
-    if not current.came_from_back(turn) { fail :changed }
-    return current
-  }
-
+  if is_repeat(current, edition, current.came_from_back(turn)) { return current }
   if turn > current.turns.size { fail :turns }
 
   free = @free_for(at)
@@ -228,19 +227,20 @@ pub fn Floor.step_back(
   round
 }
 
-// The innermost plate that there are too few of, in the earliest turn that would be taken back.
+// The plate that a back to `turn` is short of, if any. It's from the earliest turn that lacks one.
 fn first_missing_plate(round: Round, turn: Size, free: [Pairs]) -> Weight? {
   claim (result is none)
     == every turns in turn..round.loaded { loadings.can_supply(free, round.stack_after(turns)) }
 
   for taken_back in turn..round.loaded {
-    if missing_plate(round.stack_after(taken_back), free) is some(plate) { return plate }
+    if innermost_not_free(round.stack_after(taken_back), free) is some(plate) { return plate }
   }
 
   none
 }
 
-fn missing_plate(stack: Stack, free: [Pairs]) -> Weight? {
+// The innermost plate of a stack that there are too few of.
+fn innermost_not_free(stack: Stack, free: [Pairs]) -> Weight? {
   claim (result is none) == loadings.can_supply(free, stack)
 
   for plate in stack {
