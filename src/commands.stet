@@ -2,57 +2,56 @@
 import error
 import server/rules
 import ./floor { Floor, Refusal }
-import ./gym { Name }
 import ./replies
-import ./requests
-import ./rounds { RoundNumber }
+import ./requests { Action, Request, RoundId }
 import ./state { database }
 
 // Returns the reply to a datagram, or none if it isn't a request.
 pub fn respond(datagram: [u8]) -> Text? {
   request = requests.parse(datagram) catch reason { return replies.malformed(reason) }
-  match try request {
-    :plan(station, number, lifters) => change(datagram, station, number, (floor, now) => {
-      replies.round(station, floor.plan(station, number, lifters, now))
-    })
-    :load(station, number, edition, turn) => change(datagram, station, number, (floor, now) => {
-      floor.load(station, number, edition, turn, now)
-      replies.loaded(station, number, edition, turn)
-    })
-    :amend(station, number, edition, turn, lifters) => {
-      change(datagram, station, number, (floor, now) => {
-        replies.round(station, floor.amend(station, number, edition, turn, lifters, now))
-      })
+  Request { command, wording } = try request
+  match command {
+    :change(round, action) => change(round, action) catch refusal {
+      replies.refused(round.station, round.number, refusal, wording)
     }
-    :back(station, number, edition, turn) => change(datagram, station, number, (floor, now) => {
-      replies.stepped_back(station, floor.step_back(station, number, edition, turn, now))
-    })
-    :clear(station, number) => change(datagram, station, number, (floor, now) => {
-      floor.clear(station, number, now)
-      replies.cleared(station, number)
-    })
     :show(station) => replies.show(database.state().floor, station) catch refusal {
-      replies.refused(datagram, station, none, refusal)
+      replies.refused(station, none, refusal, wording)
     }
     :stock => replies.stock(database.state().floor)
   }
 }
 
-// Returns `apply`'s reply once its edits are on disk. If it fails or panics, they're discarded.
-fn change(
-  datagram: [u8],
-  station: Name,
-  number: RoundNumber,
-  apply: pure fn(edit Floor, Moment) -> Text fails Refusal uses nothing,
-) -> Text {
-  database.change(rules.no_caller(), (state, tx) => apply(edit state.floor, tx.now)) catch e {
-    match e {
-      Refusal(refusal) => replies.refused(datagram, station, number, refusal)
-      error.Error(failure) => {
-        // It may have been saved all the same, but sending it again is safe either way.
-        Log.line("can't save a change: {failure}")
-        replies.retry(station, number)
-      }
+// Returns the action's reply once its edits are on disk. If it fails or panics, they're discarded.
+fn change(round: RoundId, action: Action) -> Text fails Refusal {
+  database.change(rules.no_caller(), (state, tx) => {
+    apply(edit state.floor, round, action, tx.now)
+  }) catch error.Error(failure) {
+    // It may have been saved all the same, but sending it again is safe either way.
+    Log.line("can't save a change: {failure}")
+    replies.retry(round.station, round.number)
+  }
+}
+
+fn apply(edit gym_floor: Floor, round: RoundId, action: Action, now: Moment) -> Text fails Refusal {
+  RoundId { station, number } = round
+  match action {
+    :plan(lifters) => replies.round(station, gym_floor.plan(station, number, lifters, now))
+    :load(at) => {
+      gym_floor.load(station, number, at.edition, at.turn, now)
+      replies.loaded(station, number, at.edition, at.turn)
+    }
+    :amend(at, lifters) =>
+      replies.round(station, gym_floor.amend(station, number, at.edition, at.turn, lifters, now))
+    :back(at) => {
+      current = gym_floor.step_back(station, number, at.edition, at.turn, now)
+
+      // A repeat gets the reply that the back first got, even if the round is no longer short.
+      :back(_, some(plate)) = current.origin else return replies.round(station, current)
+      replies.short(station, current, plate)
+    }
+    :clear => {
+      gym_floor.clear(station, number, now)
+      replies.cleared(station, number)
     }
   }
 }

@@ -33,9 +33,7 @@ pub fn loaded(station: Name, number: RoundNumber, edition: Edition, turn: Size) 
   "loaded {station} {number} {edition} {turn}\n"
 }
 
-// A repeat gets the reply that the back first got, even if the round is no longer short.
-pub fn stepped_back(station: Name, current: Round) -> Text {
-  :back(_, some(plate)) = current.origin else return round(station, current)
+pub fn short(station: Name, current: Round, plate: Weight) -> Text {
   "short {station} {current.number} {current.edition} plate={format(plate)}\n"
 }
 
@@ -49,7 +47,10 @@ pub fn show(gym_floor: Floor, station: Name) -> Text fails Refusal {
     reply.add(loaded(station, current.number, current.edition, current.loaded))
   }
 
-  if current.is_short() { reply.add(stepped_back(station, current)) }
+  if current.is_short() and current.origin is :back(_, some(plate)) {
+    reply.add(short(station, current, plate))
+  }
+
   reply
 }
 
@@ -68,7 +69,7 @@ pub fn stock(gym_floor: Floor) -> Text {
 }
 
 // A refusal repeats its request, so that a display can't take a late copy's for the one it awaits.
-pub fn refused(request: [u8], station: Name, number: RoundNumber?, refusal: Refusal) -> Text {
+pub fn refused(station: Name, number: RoundNumber?, refusal: Refusal, wording: Str) -> Text {
   reason: Text = match refusal {
     :unknown_station => "unknown-station"
     :stale(latest) => "stale latest={latest}"
@@ -83,8 +84,7 @@ pub fn refused(request: [u8], station: Name, number: RoundNumber?, refusal: Refu
   }
 
   round_word: Text = if number is some(named) { "{named}" } else { "-" }
-  words = request.utf8_lossy().words().list().join(" ")
-  "refused {station} {round_word} {reason}\nrequest {words}\n"
+  "refused {station} {round_word} {reason}\nrequest {wording}\n"
 }
 
 pub fn retry(station: Name, number: RoundNumber) -> Text { "retry {station} {number}\n" }

@@ -7,20 +7,17 @@ import ./weights { Amount, Weight }
 
 pub const max_size = 1024
 
-pub type Request =
-  | plan(station: Name, round: RoundNumber, lifters: Lifters)
-  | load(station: Name, round: RoundNumber, edition: Edition, turn: TurnNumber)
-  | amend(
-    station: Name,
-    round: RoundNumber,
-    edition: Edition,
-    turn: TurnNumber,
-    lifters: List<Lifter>,
-  )
-  | back(station: Name, round: RoundNumber, edition: Edition, turn: TurnNumber)
-  | clear(station: Name, round: RoundNumber)
-  | show(station: Name)
-  | stock
+// `wording` is the request's words as they were sent, with one space between them.
+pub data Request { command: Command, wording: Text }
+
+pub type Command = change(RoundId, Action) | show(station: Name) | stock
+
+// What a request does to the round that it names.
+pub type Action = plan(Lifters) | load(TurnId) | amend(TurnId, List<Lifter>) | back(TurnId) | clear
+
+pub data RoundId { station: Name, number: RoundNumber }
+
+pub data TurnId { edition: Edition, turn: TurnNumber }
 
 // Why a datagram that begins with a command couldn't be read.
 pub table Malformed | message: Str {
@@ -45,36 +42,28 @@ pub table Malformed | message: Str {
 pub fn parse(datagram: [u8]) -> Request? fails Malformed {
   text = datagram.utf8_lossy()  // No word can hold the character that replaces a bad byte.
   words = text.words().list()
+  Request { command: try parse_command(words), wording: words.join(" ") }
+}
+
+fn parse_command(words: [Str]) -> Command? fails Malformed {
   match words {
-    ["plan", station, round, ..] => :plan(
-      parse_name(station),
-      parse_number(round, :round),
-      Lifters.of(parse_lifters(words[3..], :plan_usage)) else fail :lifter_count,
+    ["plan", station, round, ..] => :change(
+      parse_round(station, round),
+      :plan(Lifters.of(parse_lifters(words[3..], :plan_usage)) else fail :lifter_count),
     )
     ["plan", ..] => fail :plan_usage
-    ["load", station, round, edition, turn] => :load(
-      parse_name(station),
-      parse_number(round, :round),
-      parse_number(edition, :edition),
-      parse_number(turn, :turn),
-    )
+    ["load", station, round, edition, turn] =>
+      :change(parse_round(station, round), :load(parse_turn(edition, turn)))
     ["load", ..] => fail :load_usage
-    ["amend", station, round, edition, turn, ..] => :amend(
-      parse_name(station),
-      parse_number(round, :round),
-      parse_number(edition, :edition),
-      parse_number(turn, :turn),
-      parse_lifters(words[5..], :amend_usage),
+    ["amend", station, round, edition, turn, ..] => :change(
+      parse_round(station, round),
+      :amend(parse_turn(edition, turn), parse_lifters(words[5..], :amend_usage)),
     )
     ["amend", ..] => fail :amend_usage
-    ["back", station, round, edition, turn] => :back(
-      parse_name(station),
-      parse_number(round, :round),
-      parse_number(edition, :edition),
-      parse_number(turn, :turn),
-    )
+    ["back", station, round, edition, turn] =>
+      :change(parse_round(station, round), :back(parse_turn(edition, turn)))
     ["back", ..] => fail :back_usage
-    ["clear", station, round] => :clear(parse_name(station), parse_number(round, :round))
+    ["clear", station, round] => :change(parse_round(station, round), :clear)
     ["clear", ..] => fail :clear_usage
     ["show", station] => :show(parse_name(station))
     ["show", ..] => fail :show_usage
@@ -82,6 +71,14 @@ pub fn parse(datagram: [u8]) -> Request? fails Malformed {
     ["stock", ..] => fail :stock_usage
     else => none
   }
+}
+
+fn parse_round(station: Str, number: Str) -> RoundId fails Malformed {
+  RoundId { station: parse_name(station), number: parse_number(number, :round) }
+}
+
+fn parse_turn(edition: Str, turn: Str) -> TurnId fails Malformed {
+  TurnId { edition: parse_number(edition, :edition), turn: parse_number(turn, :turn) }
 }
 
 fn parse_name(word: Str) -> Name fails Malformed { Name.of(word) else fail :name }

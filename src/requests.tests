@@ -1,6 +1,18 @@
+// The round and the action of a datagram that asks for a change.
+fn change_in(datagram: Str) -> (Text, RoundNumber, Action) {
+  some(:change(round, action)) = parse(datagram)?.command else panic("{datagram} isn't a change")
+  (round.station, round.number, action)
+}
+
+fn at(edition: Edition, turn: TurnNumber) -> TurnId { TurnId { edition, turn } }
+
 test "a plan names a station, a round and each lifter's target" {
   lifters: Lifters = [Lifter { name: "ann", target: 62.5 }, Lifter { name: "Zoë", target: 2000 }]
-  expect parse("plan rack-1  7 ann=62.50\tZoë=2000\r\n") == :plan("rack-1", 7, lifters)
+  expect change_in("plan rack-1  7 ann=62.50\tZoë=2000\r\n") == ("rack-1", 7, :plan(lifters))
+}
+
+test "a request keeps its words as they were sent, with one space between them" {
+  expect parse(" plan a  07 ann=62.50\tZoë=20\r\n")?.wording == "plan a 07 ann=62.50 Zoë=20"
 }
 
 test "each fault in a plan has its own message" {
@@ -18,13 +30,13 @@ test "a name that isn't UTF-8, or that could split or disguise a reply, is refus
 }
 
 test "clear and show take just their own arguments" {
-  expect parse("clear a 3") == :clear("a", 3) and parse("show a") == :show("a")
+  expect change_in("clear a 3") == ("a", 3, :clear) and parse("show a")?.command == :show("a")
   expect parse(each("clear a", "clear a 3 4")) fails :clear_usage
   expect parse(each("show", "show a 3")) fails :show_usage
 }
 
 test "a load names a station, a round, an edition and a turn" {
-  expect parse("load a 3 4294967295 0") == :load("a", 3, 4294967295, 0)
+  expect change_in("load a 3 4294967295 0") == ("a", 3, :load(at(4294967295, 0)))
   expect parse(each("load", "load b 1 1", "load b 1 1 1 ann=60")) fails :load_usage
   number = each("-1", "1.5", "4294967296")
   expect parse("load a {number} 0 1") fails :round
@@ -33,8 +45,9 @@ test "a load names a station, a round, an edition and a turn" {
 }
 
 test "an amend names the same, and then any number of lifters" {
-  expect parse("amend a 3 2 1") == :amend("a", 3, 2, 1, [])
-  expect parse("amend a 3 2 1 bo=60") == :amend("a", 3, 2, 1, [Lifter { name: "bo", target: 60 }])
+  expect change_in("amend a 3 2 1") == ("a", 3, :amend(at(2, 1), []))
+  bo = Lifter { name: "bo", target: 60 }
+  expect change_in("amend a 3 2 1 bo=60") == ("a", 3, :amend(at(2, 1), [bo]))
   expect parse("amend a 3 2 1 a=1 b=1 c=1 d=1 e=1 f=1 g=1 h=1 i=1") succeeds
   expect parse(each("amend", "amend a 3 2", "amend a 3 2 1 bo")) fails :amend_usage
   expect parse("amend a 3 -2 1") fails :edition
@@ -43,7 +56,7 @@ test "an amend names the same, and then any number of lifters" {
 }
 
 test "a back's values are read as a load's are" {
-  expect parse("back a 3 4294967295 0") == :back("a", 3, 4294967295, 0)
+  expect change_in("back a 3 4294967295 0") == ("a", 3, :back(at(4294967295, 0)))
   expect parse(each("back", "back a 2 3", "back a 2 3 1 ann=60")) fails :back_usage
   expect parse("back a=b 2 3 1") fails :name
   number = each("-1", "1.5", "4294967296")
