@@ -1,7 +1,9 @@
 // Chooses a lifting order and a stack for each turn, so that few plates are moved.
 //
-// For each subset of the round's loads, it keeps the cheapest routes that cover just those loads,
-// and extends them by one turn at a time. So its work is bounded, but it can miss the best plan.
+// A route has to stop once at each of the round's different loads, and a `stop` is a position in
+// the list of them. For each subset of the stops, the search keeps the cheapest routes that make
+// just those, and extends them by one turn at a time. So its work is bounded, but it can miss the
+// best plan.
 part proofs/planner
 
 import ./gym { max_plate_kinds }
@@ -34,9 +36,9 @@ type Route {
 }
   claim are_nested(@layers)
 
-// A route's last turn is for `loads[load]`. It leaves `kept` plates in place, from the route that's
-// at `previous` among those without that load.
-data Link { load: Size, previous: Size, kept: Size }
+// A route's last turn is at `stop`. It leaves `kept` plates in place, from the route that's at
+// `previous` among those without that stop.
+data Link { stop: Size, previous: Size, kept: Size }
 
 // Whether `free` can make this stack, and none that's heavier without going over the target.
 pub spec fn is_nearest(bar: Weight, free: [Pairs], target: Weight, stack: Stack) -> Bool {
@@ -98,7 +100,7 @@ pub fn plan(bar: Weight, start: Stack, free: [Pairs], targets: [Weight]) -> List
 
 // Gives a turn on each stack to the lifters who have its load.
 fn share_out(planned: [(Size, Stack)], loads: [Size], lifter_loads: [Size]) -> List<Turn> {
-  proved require every (load, _) in planned { load < loads.size }
+  proved require every (stop, _) in planned { stop < loads.size }
   proved require every wanted in lifter_loads {
     planned.count(it => loads.get(it.0) == wanted) == 1
   }
@@ -106,21 +108,21 @@ fn share_out(planned: [(Size, Stack)], loads: [Size], lifter_loads: [Size]) -> L
   claim result.size == lifter_loads.size
   claim every lifter in 0..lifter_loads.size { result.count(turn => turn.lifter == lifter) == 1 }
   claim every turn in result {
-    any (load, stack) in planned {
-      stack == turn.stack and lifter_loads.get(turn.lifter) == loads[load]
+    any (stop, stack) in planned {
+      stack == turn.stack and lifter_loads.get(turn.lifter) == loads[stop]
     }
   }
 
   var turns = List<Turn>()
-  for at, (load, stack) in planned {
+  for at, (stop, stack) in planned {
     for lifter, lifter_load in lifter_loads {
       invariant every other, wanted in lifter_loads {
         turns.count(turn => turn.lifter == other)
           == planned[..at].count(it => loads.get(it.0) == wanted)
-            + Int(other < lifter and wanted == loads[load])
+            + Int(other < lifter and wanted == loads[stop])
       }
 
-      if lifter_load == loads[load] { turns.push(Turn { lifter, stack }) }
+      if lifter_load == loads[stop] { turns.push(Turn { lifter, stack }) }
     }
   }
 
@@ -185,48 +187,48 @@ fn choices(loader: Loader, first: Route, load: Size) -> List<Loading> {
   found
 }
 
-// Returns the routes for each subset of the loads, cheapest first. A subset's number has a bit for
-// each of its loads.
-fn search(first: Route, choices_by_load: [List<Loading>]) -> List<List<Route>> {
+// Returns the routes for each subset of the stops, cheapest first. A subset's number has a bit for
+// each of its stops.
+fn search(first: Route, choices_by_stop: [List<Loading>]) -> List<List<Route>> {
   proved require first.last is none
     and first.cost.is_small(0)
-    and choices_by_load.size <= max_lifters
-  proved require every load_choices in choices_by_load { load_choices.size > 0 }
+    and choices_by_stop.size <= max_lifters
+  proved require every stop_choices in choices_by_stop { stop_choices.size > 0 }
 
-  claim result.size == 1 << choices_by_load.size and are_linked(result)
+  claim result.size == 1 << choices_by_stop.size and are_linked(result)
   claim every found in result {
-    every route in found { route.ends_with_one_of(choices_by_load) }
+    every route in found { route.ends_with_one_of(choices_by_stop) }
   }
 
-  subsets = 1 << choices_by_load.size
+  subsets = 1 << choices_by_stop.size
   width = max_routes / subsets
   var routes: List<List<Route>> = [[first]]
   for subset in 1..subsets {
     invariant routes.size == subset
     invariant every done, found in routes {
-      found.size > 0 and every route in found { route.is_sound(routes, done, choices_by_load) }
+      found.size > 0 and every route in found { route.is_sound(routes, done, choices_by_stop) }
     }
 
     var best = List<Route>()
 
-    // A tie goes to the route that's found first, so the heavier load comes last.
-    for load, load_choices in reverse choices_by_load {
-      invariant best.size > 0 or subset >> load == 0
-      invariant every found in best { found.is_sound(routes, subset, choices_by_load) }
+    // A tie goes to the route that's found first, so the heavier stop comes last.
+    for stop, stop_choices in reverse choices_by_stop {
+      invariant best.size > 0 or subset >> stop == 0
+      invariant every found in best { found.is_sound(routes, subset, choices_by_stop) }
 
-      if (subset & (1 << load)) == 0 { continue }
-      for previous, route in routes[subset - (1 << load)] {
+      if (subset & (1 << stop)) == 0 { continue }
+      for previous, route in routes[subset - (1 << stop)] {
         invariant best.size > 0 or previous == 0
 
-        for loading in load_choices {
+        for loading in stop_choices {
           // Whichever routes are pushed out, each that's left can be followed back to the start.
-          invariant every found in best { found.is_sound(routes, subset, choices_by_load) }
+          invariant every found in best { found.is_sound(routes, subset, choices_by_stop) }
 
-          prove route.is_sound(routes, subset - (1 << load), choices_by_load)
+          prove route.is_sound(routes, subset - (1 << stop), choices_by_stop)
           kept = route.can_keep(loading)
           cost = route.cost_after(kept, loading)
           if best.size == width and cost >= best[width - 1].cost { continue }
-          link = Link { load, previous, kept: size(kept) }
+          link = Link { stop, previous, kept: size(kept) }
           best.insert(
             best.partition_point(other => other.cost <= cost),
             route.extended(kept, loading, cost, link),
@@ -284,7 +286,7 @@ fn Route.extended(self, kept: Loading, next: Loading, cost: Cost, last: Link) ->
   Route { cost, held: either(@held, next), layers, last }
 }
 
-// Returns the turns of the cheapest whole route, each as a load's position and a stack. It works
+// Returns the turns of the cheapest whole route, each as a stop and a stack. It works
 // backward, since each turn decides the order of the plates that it keeps from the one before.
 fn cheapest_stacks(
   supply: [Pairs],
@@ -297,21 +299,21 @@ fn cheapest_stacks(
     every route in found { route.makes_one_of(supply, loads) }
   }
 
-  claim every load in 0..loads.size { result.count(turn => turn.0 == load) == 1 }
-  claim every (load, stack) in result {
-    load < loads.size and end_load(stack) == loads[load] and can_supply(supply, stack)
+  claim every stop in 0..loads.size { result.count(turn => turn.0 == stop) == 1 }
+  claim every (stop, stack) in result {
+    stop < loads.size and end_load(stack) == loads[stop] and can_supply(supply, stack)
   }
 
   var turns = List<(Size, Stack)>(), inner = List<Weight>(), subset = routes.size - 1, position = 0
   while routes[subset][position].last is some(link) {
     // The plates that the next turn keeps can be the inside of this turn's stack.
     invariant can_grow_into(supply, inner, routes[subset][position].layers)
-    invariant every load in 0..loads.size {
-      turns.count(turn => turn.0 == load) == if has_load(subset, load) { 0 } else { 1 }
+    invariant every stop in 0..loads.size {
+      turns.count(turn => turn.0 == stop) == if has_stop(subset, stop) { 0 } else { 1 }
     }
 
-    invariant every (load, stack) in turns {
-      load < loads.size and end_load(stack) == loads[load] and can_supply(supply, stack)
+    invariant every (stop, stack) in turns {
+      stop < loads.size and end_load(stack) == loads[stop] and can_supply(supply, stack)
     }
 
     decreases subset
@@ -323,13 +325,13 @@ fn cheapest_stacks(
       supply,
       stack,
       route,
-      routes[subset - (1 << link.load)][link.previous],
+      routes[subset - (1 << link.stop)][link.previous],
       link.kept,
     )
-    proof without_load(subset, link.load)
-    turns.push((link.load, stack))
+    proof without_stop(subset, link.stop)
+    turns.push((link.stop, stack))
     inner = stack[..link.kept]
-    subset -= 1 << link.load
+    subset -= 1 << link.stop
     position = link.previous
   }
 

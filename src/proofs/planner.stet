@@ -19,8 +19,8 @@ spec fn Route.on_bar(self) -> Loading { @layers[@layers.size - 1] }
 
 // ## The search
 
-spec fn has_load(subset: Int, load: Int) -> Bool {
-  0 <= load < max_lifters and (subset & (1 << load)) != 0
+spec fn has_stop(subset: Int, stop: Int) -> Bool {
+  0 <= stop < max_lifters and (subset & (1 << stop)) != 0
 }
 
 // Whether the route's last turn can leave `kept` plates in place from the route `before`, without
@@ -33,11 +33,11 @@ spec fn Route.continues(self, before: Route, kept: Int) -> Bool {
   }
 }
 
-// Whether a route for `subset` is the starting one, or else adds one of its loads to another route.
+// Whether a route for `subset` is the starting one, or else adds one of its stops to another route.
 spec fn Route.is_linked(self, routes: [List<Route>], subset: Int) -> Bool {
   link = @last else return subset == 0
-  if not has_load(subset, link.load) { return false }
-  rest = subset - (1 << link.load)
+  if not has_stop(subset, link.stop) { return false }
+  rest = subset - (1 << link.stop)
   0 <= rest < routes.size
     and link.previous < routes[rest].size
     and @continues(routes[rest][link.previous], link.kept)
@@ -49,9 +49,9 @@ spec fn are_linked(routes: [List<Route>]) -> Bool {
   }
 }
 
-spec fn Route.ends_with_one_of(self, choices_by_load: [List<Loading>]) -> Bool {
+spec fn Route.ends_with_one_of(self, choices_by_stop: [List<Loading>]) -> Bool {
   link = @last else return true
-  link.load < choices_by_load.size and choices_by_load[link.load].has(@on_bar())
+  link.stop < choices_by_stop.size and choices_by_stop[link.stop].has(@on_bar())
 }
 
 // These bounds are loose, and only show that a cost can't overflow.
@@ -63,21 +63,21 @@ spec fn Route.is_sound(
   self,
   routes: [List<Route>],
   subset: Int,
-  choices_by_load: [List<Loading>],
+  choices_by_stop: [List<Loading>],
 ) -> Bool {
-  @is_linked(routes, subset) and @ends_with_one_of(choices_by_load) and @cost.is_small(subset)
+  @is_linked(routes, subset) and @ends_with_one_of(choices_by_stop) and @cost.is_small(subset)
 }
 
 spec fn Route.makes_one_of(self, supply: [Pairs], loads: [Size]) -> Bool {
   link = @last else return true
-  link.load < loads.size and makes(supply, @on_bar(), loads[link.load])
+  link.stop < loads.size and makes(supply, @on_bar(), loads[link.stop])
 }
 
-proof fn without_load(subset: Int, load: Int) {
-  require 0 <= subset < 1 << max_lifters and has_load(subset, load)
+proof fn without_stop(subset: Int, stop: Int) {
+  require 0 <= subset < 1 << max_lifters and has_stop(subset, stop)
 
   claim every other in 0..max_lifters {
-    has_load(subset - (1 << load), other) == (other != load and has_load(subset, other))
+    has_stop(subset - (1 << stop), other) == (other != stop and has_stop(subset, other))
   }
 }
 
@@ -204,11 +204,11 @@ proof fn leaves_a_start(supply: [Pairs], stack: [Weight], route: Route, before: 
 
 // ## From stacks to turns
 
-// No load is listed twice, so a stack for each position is one for each load.
+// No load is listed twice, so a stack for each stop is one for each load.
 proof fn one_stack_for(planned: [(Size, Stack)], loads: [Size], wanted: Size) {
   require loads.has(wanted)
-  require every at, load in loads {
-    planned.count(it => it.0 == at) == 1 and every earlier in 0..at { loads[earlier] < load }
+  require every stop, load in loads {
+    planned.count(it => it.0 == stop) == 1 and every earlier in 0..stop { loads[earlier] < load }
   }
 
   claim planned.count(it => loads.get(it.0) == wanted) == 1
