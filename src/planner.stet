@@ -1,17 +1,17 @@
 // Chooses a lifting order and a stack for each turn, so that few plates are moved.
 //
-// A route has to stop once at each of the round's different loads, and a `stop` is a position in
-// the list of them. For each subset of the stops, the search keeps the cheapest routes that make
+// A route has to stop once at each of the round's different end weights, and a `stop` is a position
+// in the list of them. For each subset of the stops, the search keeps the cheapest routes that make
 // just those, and extends them by one turn at a time. So its work is bounded, but it can miss the
 // best plan.
 part proofs/planner
 
 import ./gym { max_plate_kinds }
 import ./loadings {
-  Loader, Loading, Pairs, can_supply, can_use, lists_each_once, load_made, makes, no_plates,
-  plate_count,
+  Loader, Loading, Pairs, can_supply, can_use, lists_each_once, makes, no_plates, plate_count,
+  weight_made,
 }
-import ./stacks { Stack, end_load }
+import ./stacks { Stack, end_weight_of }
 import ./weights { Weight }
 
 pub const max_lifters = 8
@@ -43,10 +43,10 @@ data Link { stop: Size, previous: Size, kept: Size }
 // Whether `free` can make this stack, and none that's heavier without going over the target.
 pub spec fn is_nearest(bar: Weight, free: [Pairs], target: Weight, stack: Stack) -> Bool {
   can_supply(free, stack)
-    and bar.units + 2 * end_load(stack) <= target.units
+    and bar.units + 2 * end_weight_of(stack) <= target.units
     and every other: Stack {
-      if can_supply(free, other) and bar.units + 2 * end_load(other) <= target.units {
-        end_load(other) <= end_load(stack)
+      if can_supply(free, other) and bar.units + 2 * end_weight_of(other) <= target.units {
+        end_weight_of(other) <= end_weight_of(stack)
       }
     }
 }
@@ -67,66 +67,75 @@ pub fn plan(bar: Weight, start: Stack, free: [Pairs], targets: [Weight]) -> List
 
   limits = targets.map(target => (target - bar).units / 2)
   loader = Loader(free, limits.max() else return [])
-  lifter_loads = limits.map(limit => loader.heaviest(limit))
+  wanted_by_lifter = limits.map(limit => loader.heaviest(limit))
 
-  // Lifters with the same load go one after another, so the search needs each load only once.
-  var loads = lifter_loads.sorted()
-  loads.dedup()
+  // Lifters with the same end weight go one after another, so they share a stop.
+  var end_weights = wanted_by_lifter.sorted()
+  end_weights.dedup()
 
-  // The table reaches every limit, and each load is one that it can make.
-  prove every limit in limits { limit <= loader.max_load() }
-  prove every load in lifter_loads { loader.can_make(load) }
-  prove every load in loads { lifter_loads.has(load) }
-  prove every load in loads { loader.can_make(load) }
+  // The table reaches every limit, and each end weight is one that it can make.
+  prove every limit in limits { limit <= loader.max_end_weight() }
+  prove every end_weight in wanted_by_lifter { loader.can_make(end_weight) }
+  prove every end_weight in end_weights { wanted_by_lifter.has(end_weight) }
+  prove every end_weight in end_weights { loader.can_make(end_weight) }
 
   first = starting_route(loader.supply, start)
-  routes = search(first, loads.map(load => choices(loader, first, load)))
+  routes = search(first, end_weights.map(end_weight => choices(loader, first, end_weight)))
 
-  planned = cheapest_stacks(loader.supply, routes, proof_only(loads))
-  prove every wanted in lifter_loads { planned.count(it => loads.get(it.0) == wanted) == 1 } by {
-    prove loads.has(wanted)
-    one_stack_for(planned, loads, wanted)
+  planned = cheapest_stacks(loader.supply, routes, proof_only(end_weights))
+  prove every wanted in wanted_by_lifter {
+    planned.count(it => end_weights.get(it.0) == wanted) == 1
+  } by {
+    prove end_weights.has(wanted)
+    one_stack_for(planned, end_weights, wanted)
   }
 
-  turns = share_out(planned, loads, lifter_loads)
+  turns = share_out(planned, end_weights, wanted_by_lifter)
   prove every turn in turns { is_nearest(bar, free, targets[turn.lifter], turn.stack) } by {
     prove every stack: Stack { can_supply(free, stack) == can_supply(loader.supply, stack) }
-    prove lifter_loads[turn.lifter] == loader.heaviest(limits[turn.lifter])
-    prove end_load(turn.stack) == lifter_loads[turn.lifter]
+    prove wanted_by_lifter[turn.lifter] == loader.heaviest(limits[turn.lifter])
+    prove end_weight_of(turn.stack) == wanted_by_lifter[turn.lifter]
   }
 
   turns
 }
 
-// Gives a turn on each stack to the lifters who have its load.
-fn share_out(planned: [(Size, Stack)], loads: [Size], lifter_loads: [Size]) -> List<Turn> {
-  proved require every (stop, _) in planned { stop < loads.size }
-  proved require every wanted in lifter_loads {
-    planned.count(it => loads.get(it.0) == wanted) == 1
+// Gives a turn on each stack to the lifters who have its end weight.
+fn share_out(
+  planned: [(Size, Stack)],
+  end_weights: [Size],
+  wanted_by_lifter: [Size],
+) -> List<Turn> {
+  proved require every (stop, _) in planned { stop < end_weights.size }
+  proved require every wanted in wanted_by_lifter {
+    planned.count(it => end_weights.get(it.0) == wanted) == 1
   }
 
-  claim result.size == lifter_loads.size
-  claim every lifter in 0..lifter_loads.size { result.count(turn => turn.lifter == lifter) == 1 }
+  claim result.size == wanted_by_lifter.size
+  claim every lifter in 0..wanted_by_lifter.size {
+    result.count(turn => turn.lifter == lifter) == 1
+  }
+
   claim every turn in result {
     any (stop, stack) in planned {
-      stack == turn.stack and lifter_loads.get(turn.lifter) == loads[stop]
+      stack == turn.stack and wanted_by_lifter.get(turn.lifter) == end_weights[stop]
     }
   }
 
   var turns = List<Turn>()
   for at, (stop, stack) in planned {
-    for lifter, lifter_load in lifter_loads {
-      invariant every other, wanted in lifter_loads {
+    for lifter, end_weight in wanted_by_lifter {
+      invariant every other, wanted in wanted_by_lifter {
         turns.count(turn => turn.lifter == other)
-          == planned[..at].count(it => loads.get(it.0) == wanted)
-            + Int(other < lifter and wanted == loads[stop])
+          == planned[..at].count(it => end_weights.get(it.0) == wanted)
+            + Int(other < lifter and wanted == end_weights[stop])
       }
 
-      if lifter_load == loads[stop] { turns.push(Turn { lifter, stack }) }
+      if end_weight == end_weights[stop] { turns.push(Turn { lifter, stack }) }
     }
   }
 
-  proof one_turn_each(turns, lifter_loads.size)
+  proof one_turn_each(turns, wanted_by_lifter.size)
   turns
 }
 
@@ -165,23 +174,23 @@ fn starting_route(supply: [Pairs], start: Stack) -> Route {
   }
 }
 
-// Plates that are already on and make the load can stay, however many they are.
-fn choices(loader: Loader, first: Route, load: Size) -> List<Loading> {
-  proved require loader.can_make(load)
+// Plates that are already on and make the end weight can stay, however many they are.
+fn choices(loader: Loader, first: Route, end_weight: Size) -> List<Loading> {
+  proved require loader.can_make(end_weight)
   proved require every layer in first.layers { can_use(loader.supply, layer) }
 
-  claim result.size > 0 and every loading in result { makes(loader.supply, loading, load) }
+  claim result.size > 0 and every loading in result { makes(loader.supply, loading, end_weight) }
 
-  var found = loader.loadings(load)
+  var found = loader.loadings(end_weight)
   for layer in first.layers {
     var total = 0
     for kind, pairs in loader.supply {
-      invariant total == load_made(loader.supply[..kind], layer)
+      invariant total == weight_made(loader.supply[..kind], layer)
 
       total += layer[kind] * pairs.weight.units
     }
 
-    if total == load { found.push_unique(layer) }
+    if total == end_weight { found.push_unique(layer) }
   }
 
   found
@@ -291,29 +300,33 @@ fn Route.extended(self, kept: Loading, next: Loading, cost: Cost, last: Link) ->
 fn cheapest_stacks(
   supply: [Pairs],
   routes: [List<Route>],
-  loads: ProofOnly<List<Size>>,
+  end_weights: ProofOnly<List<Size>>,
 ) -> List<(Size, Stack)> {
-  proved require is_supply(supply) and loads.size <= max_lifters
-  proved require routes.size == 1 << loads.size and are_linked(routes)
+  proved require is_supply(supply) and end_weights.size <= max_lifters
+  proved require routes.size == 1 << end_weights.size and are_linked(routes)
   proved require every found in routes {
-    every route in found { route.makes_one_of(supply, loads) }
+    every route in found { route.makes_one_of(supply, end_weights) }
   }
 
-  claim every stop in 0..loads.size { result.count(turn => turn.0 == stop) == 1 }
+  claim every stop in 0..end_weights.size { result.count(turn => turn.0 == stop) == 1 }
   claim every (stop, stack) in result {
-    stop < loads.size and end_load(stack) == loads[stop] and can_supply(supply, stack)
+    stop < end_weights.size
+      and end_weight_of(stack) == end_weights[stop]
+      and can_supply(supply, stack)
   }
 
   var turns = List<(Size, Stack)>(), inner = List<Weight>(), subset = routes.size - 1, position = 0
   while routes[subset][position].last is some(link) {
     // The plates that the next turn keeps can be the inside of this turn's stack.
     invariant can_grow_into(supply, inner, routes[subset][position].layers)
-    invariant every stop in 0..loads.size {
+    invariant every stop in 0..end_weights.size {
       turns.count(turn => turn.0 == stop) == if has_stop(subset, stop) { 0 } else { 1 }
     }
 
     invariant every (stop, stack) in turns {
-      stop < loads.size and end_load(stack) == loads[stop] and can_supply(supply, stack)
+      stop < end_weights.size
+        and end_weight_of(stack) == end_weights[stop]
+        and can_supply(supply, stack)
     }
 
     decreases subset

@@ -38,27 +38,27 @@ test "small plates aren't piled on, but a bar that's already right is left alone
 
 // ## A slow model
 
-// Returns the fewest moves that take the bar through all of `loads`, by trying every way to add or
-// remove one plate at a time. A lifter accepts a stack that `is_allowed`.
+// Returns the fewest moves that take the bar through all of `end_weights`, by trying every way to
+// add or remove one plate at a time. A lifter accepts a stack that `is_allowed`.
 fn fewest_moves(
   start: [Weight],
   free: [Pairs],
-  loads: [Int],
+  end_weights: [Int],
   is_allowed: fn([Weight]) -> Bool,
 ) -> Int {
   var seen = Set<(List<Weight>, List<Int>)>(), moves = 0
-  var reached: List<(List<Weight>, List<Int>)> = [(copy start, copy loads)]
+  var reached: List<(List<Weight>, List<Int>)> = [(copy start, copy end_weights)]
   loop {
     var next = List<(List<Weight>, List<Int>)>()
     for (stack, waiting) in reached {
-      load = load_of(stack)
-      left = waiting.filter(other => other != load or not is_allowed(stack))
+      end_weight = units_of(stack)
+      left = waiting.filter(other => other != end_weight or not is_allowed(stack))
       heaviest = left.max() else return moves
       if not seen.add((stack, left)) { continue }
       if not stack.is_empty() { next.push((stack[..stack.size - 1], left)) }
       for pairs in free {
         has_spare = stack.count(plate => plate == pairs.weight) < pairs.count
-        if has_spare and load + pairs.weight.units <= heaviest {
+        if has_spare and end_weight + pairs.weight.units <= heaviest {
           next.push((stack + [pairs.weight], left))
         }
       }
@@ -69,15 +69,15 @@ fn fewest_moves(
   }
 }
 
-fn load_of(stack: [Weight]) -> Int { stack.sum(plate => plate.units) }
+fn units_of(stack: [Weight]) -> Int { stack.sum(plate => plate.units) }
 
-// Returns each load that `free` can make, with the fewest plates that do so.
+// Returns each end weight that `free` can make, with the fewest plates that do so.
 fn smallest_sizes(free: [Pairs]) -> Map<Int, Int> {
   var sizes = Map.of_pairs([(0, 0)])
   for pairs in free {
     for _ in 0..pairs.count {
-      for load, plates in copy sizes {
-        more = load + pairs.weight.units
+      for end_weight, plates in copy sizes {
+        more = end_weight + pairs.weight.units
         sizes[more] = min(plates + 1, sizes.get(more) else plates + 1)
       }
     }
@@ -95,23 +95,24 @@ fn wasted_moves(edit rng: random.Rng, lifters: Size) -> Int {
   targets = List.filled_by(lifters, _ => Weight.units(2000 + 125 * rng.below(64)))
 
   sizes = smallest_sizes(free)
-  loads = targets.map(target => {
-    sizes.keys().filter(load => 2000 + 2 * load <= target.units).max() else panic("0 is a load")
+  end_weights = targets.map(target => {
+    sizes.keys().filter(end_weight => 2000 + 2 * end_weight <= target.units).max()
+      else panic("0 is an end weight")
   })
 
   turns = plan(20, start, free, targets)
   expect turns.map(planned => planned.lifter).sorted() == List.filled_by(lifters, i => i)
   var moves = 0, on_bar = copy start
   for planned in turns {
-    expect load_of(planned.stack) == loads[planned.lifter]
+    expect units_of(planned.stack) == end_weights[planned.lifter]
     expect free.all(pairs => planned.stack.count(plate => plate == pairs.weight) <= pairs.count)
     change = stacks.change(on_bar, planned.stack)
     moves += change.remove.size + change.add.size
     on_bar = planned.stack
   }
 
-  moves - fewest_moves(start, free, loads, stack => {
-    is_tidy = sizes.get(load_of(stack)) is some(smallest) and stack.size <= smallest + 1
+  moves - fewest_moves(start, free, end_weights, stack => {
+    is_tidy = sizes.get(units_of(stack)) is some(smallest) and stack.size <= smallest + 1
     is_tidy or start.first_items(stack.size).sorted() == stack.sorted()
   })
 }
@@ -137,15 +138,17 @@ fn check_round(edit rng: random.Rng, free: [Pairs], lifters: Size) -> List<Turn>
   start: Stack = shuffled.first_items(rng.below(25))
 
   // A target may be an odd number of hundredths over the bar, or more than any stack can make.
-  loads = smallest_sizes(free).filter_map((load, plates) => if plates <= 24 { load } else { none })
-  heaviest = loads.max() else panic("0 is a load")
+  end_weights = smallest_sizes(free)
+    .filter_map((end_weight, plates) => if plates <= 24 { end_weight } else { none })
+  heaviest = end_weights.max() else panic("0 is an end weight")
   targets = List.filled_by(lifters, _ => Weight.units(707 + rng.below(2 * heaviest + 50)))
 
   turns = plan(7.07, start, free, targets)
   expect turns.map(planned => planned.lifter).sorted() == List.filled_by(lifters, i => i)
   for planned in turns {
     target = targets[planned.lifter]
-    expect load_of(planned.stack) == loads.filter(load => 707 + 2 * load <= target.units).max()
+    expect units_of(planned.stack)
+      == end_weights.filter(end_weight => 707 + 2 * end_weight <= target.units).max()
     expect free.all(pairs => planned.stack.count(plate => plate == pairs.weight) <= pairs.count)
     expect planned.stack.all(plate => free.any(pairs => pairs.weight == plate))
   }
@@ -170,5 +173,5 @@ test "so do they with 16 kinds of plate, full bars and more loadings than are of
 
   loader = Loader(free, 24 * 40)
   expect turns.any(planned => planned.stack.size == 24)
-  expect turns.any(planned => loader.loadings(load_of(planned.stack)).size == 256)
+  expect turns.any(planned => loader.loadings(units_of(planned.stack)).size == 256)
 }

@@ -15,7 +15,7 @@ pub fn loaded_weight(bar: Weight, stack: Stack) -> Amount {
 }
 
 // The weight of the plates at one end, in hundredths.
-pub spec fn end_load(stack: [Weight]) -> Int { stack.sum(plate => plate.units) }
+pub spec fn end_weight_of(stack: [Weight]) -> Int { stack.sum(plate => plate.units) }
 
 pub fn count(stack: Stack, weight: Weight) -> Size {
   // The claims about what a station holds are written with this function, so it has its own.

@@ -1,23 +1,23 @@
 // What a Loader's table holds, and why it misses no stack.
 part of loadings
 
-// The fewest plates that make `load` from the lighter kinds and at most `most` of these.
-spec fn fewest_with(lighter: [u8], pairs: Pairs, most: Int, load: Int) -> Int {
-  require 0 <= load < lighter.size
+// The fewest plates that make `end_weight` from the lighter kinds and at most `most` of these.
+spec fn fewest_with(lighter: [u8], pairs: Pairs, most: Int, end_weight: Int) -> Int {
+  require 0 <= end_weight < lighter.size
   decreases most
 
-  claim 0 <= result <= lighter[load]
+  claim 0 <= result <= lighter[end_weight]
 
-  if most <= 0 { return lighter[load] }
-  with_fewer = fewest_with(lighter, pairs, most - 1, load)
-  rest = load - most * pairs.weight.units
+  if most <= 0 { return lighter[end_weight] }
+  with_fewer = fewest_with(lighter, pairs, most - 1, end_weight)
+  rest = end_weight - most * pairs.weight.units
   if rest < 0 { with_fewer } else { min(with_fewer, lighter[rest] + most) }
 }
 
 spec fn is_next_row(lighter: [u8], pairs: Pairs, row: [u8]) -> Bool {
-  row.size == lighter.size and every load, plates in row {
+  row.size == lighter.size and every end_weight, plates in row {
     plates <= impossible
-      and plates == fewest_with(lighter, pairs, min(pairs.count, max_plates), load)
+      and plates == fewest_with(lighter, pairs, min(pairs.count, max_plates), end_weight)
   }
 }
 
@@ -25,25 +25,27 @@ spec fn is_table(supply: [Pairs], fewest: [List<u8>]) -> Bool {
   fewest.size == supply.size + 1
     and fewest[0].size > 0
     and (every row in fewest { row.size == fewest[0].size and row[0] == 0 })
-    and (every load in 1..fewest[0].size { fewest[0][load] == impossible })
+    and (every end_weight in 1..fewest[0].size { fewest[0][end_weight] == impossible })
     and every kind, pairs in supply { is_next_row(fewest[kind], pairs, fewest[kind + 1]) }
 }
 
-proof fn no_count_is_better(lighter: [u8], pairs: Pairs, most: Int, load: Int, count: Int) {
-  require 0 <= count <= most and 0 <= count * pairs.weight.units <= load < lighter.size
+proof fn no_count_is_better(lighter: [u8], pairs: Pairs, most: Int, end_weight: Int, count: Int) {
+  require 0 <= count <= most and 0 <= count * pairs.weight.units <= end_weight < lighter.size
   decreases most
 
-  claim fewest_with(lighter, pairs, most, load)
-    <= lighter[load - count * pairs.weight.units] + count
+  claim fewest_with(lighter, pairs, most, end_weight)
+    <= lighter[end_weight - count * pairs.weight.units] + count
 
-  if count < most { no_count_is_better(lighter, pairs, most - 1, load, count) }
+  if count < most {
+    no_count_is_better(lighter, pairs, most - 1, end_weight, count)
+  }
 }
 
 proof fn without_weight(stack: [Weight], weight: Weight) {
   spec rest = stack.filter(plate => plate != weight)
   spec count = stack.count(plate => plate == weight)
   claim rest.size == stack.size - count
-  claim end_load(rest) == end_load(stack) - count * weight.units
+  claim end_weight_of(rest) == end_weight_of(stack) - count * weight.units
   claim every other: Weight {
     if other != weight {
       rest.count(plate => plate == other) == stack.count(plate => plate == other)
@@ -51,20 +53,20 @@ proof fn without_weight(stack: [Weight], weight: Weight) {
   }
 }
 
-// The table knows the load of any stack that the lightest `kinds` can make. Taking the heaviest of
-// those kinds out of the stack leaves one that the row before knows.
+// The table knows the end weight of any stack that the lightest `kinds` can make. Taking the
+// heaviest of those kinds out of the stack leaves one that the row before knows.
 proof fn table_has_stack(loader: Loader, kinds: Int, stack: [Weight]) {
   require 0 <= kinds <= loader.supply.size
   decreases kinds
 
   claim if can_supply(loader.supply[..kinds], stack)
       and stack.size <= max_plates
-      and end_load(stack) <= loader.max_load() {
-    end_load(stack) >= 0 and loader.fewest[kinds][end_load(stack)] <= stack.size
+      and end_weight_of(stack) <= loader.max_end_weight() {
+    end_weight_of(stack) >= 0 and loader.fewest[kinds][end_weight_of(stack)] <= stack.size
   }
 
   if not can_supply(loader.supply[..kinds], stack) { return }
-  if stack.size > max_plates or end_load(stack) > loader.max_load() { return }
+  if stack.size > max_plates or end_weight_of(stack) > loader.max_end_weight() { return }
   if kinds == 0 { return }
 
   pairs = loader.supply[kinds - 1]
@@ -79,24 +81,25 @@ proof fn table_has_stack(loader: Loader, kinds: Int, stack: [Weight]) {
   rest = stack.filter(plate => plate != pairs.weight)
   without_weight(stack, pairs.weight)
   table_has_stack(loader, kinds - 1, rest)
-  no_count_is_better(lighter, pairs, most, end_load(stack), count)
+  no_count_is_better(lighter, pairs, most, end_weight_of(stack), count)
 }
 
 // How many of these plates are in the set that `fewest_with` counts.
-spec fn best_count(lighter: [u8], pairs: Pairs, most: Int, load: Int) -> Int {
-  require 0 <= load < lighter.size and most >= 0
+spec fn best_count(lighter: [u8], pairs: Pairs, most: Int, end_weight: Int) -> Int {
+  require 0 <= end_weight < lighter.size and most >= 0
   decreases most
 
-  claim 0 <= result <= most and 0 <= result * pairs.weight.units <= load
-  claim fewest_with(lighter, pairs, most, load)
-    == lighter[load - result * pairs.weight.units] + result
+  claim 0 <= result <= most and 0 <= result * pairs.weight.units <= end_weight
+  claim fewest_with(lighter, pairs, most, end_weight)
+    == lighter[end_weight - result * pairs.weight.units] + result
 
   if most == 0 { return 0 }
-  if fewest_with(lighter, pairs, most, load) < fewest_with(lighter, pairs, most - 1, load) {
+  if fewest_with(lighter, pairs, most, end_weight)
+      < fewest_with(lighter, pairs, most - 1, end_weight) {
     return most
   }
 
-  best_count(lighter, pairs, most - 1, load)
+  best_count(lighter, pairs, most - 1, end_weight)
 }
 
 proof fn one_kind_differs(supply: [Pairs], before: Loading, after: Loading, kind: Int) {
@@ -105,7 +108,8 @@ proof fn one_kind_differs(supply: [Pairs], before: Loading, after: Loading, kind
 
   spec added = after[kind] - before[kind]
   claim plate_count(after) == plate_count(before) + added
-  claim load_made(supply, after) == load_made(supply, before) + added * supply[kind].weight.units
+  claim weight_made(supply, after)
+    == weight_made(supply, before) + added * supply[kind].weight.units
 
   sum_differs_at(
     range_list(0, supply.size),

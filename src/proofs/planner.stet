@@ -68,9 +68,9 @@ spec fn Route.is_sound(
   @is_linked(routes, subset) and @ends_with_one_of(choices_by_stop) and @cost.is_small(subset)
 }
 
-spec fn Route.makes_one_of(self, supply: [Pairs], loads: [Size]) -> Bool {
+spec fn Route.makes_one_of(self, supply: [Pairs], end_weights: [Size]) -> Bool {
   link = @last else return true
-  link.stop < loads.size and makes(supply, @on_bar(), loads[link.stop])
+  link.stop < end_weights.size and makes(supply, @on_bar(), end_weights[link.stop])
 }
 
 proof fn without_stop(subset: Int, stop: Int) {
@@ -112,13 +112,13 @@ spec fn can_grow_into(supply: [Pairs], stack: [Weight], layers: [Loading]) -> Bo
   }
 }
 
-// A stack's size and load can be added up by kind.
+// A stack's size and end weight can be added up by kind.
 proof fn add_up_by_kind(supply: [Pairs], stack: [Weight]) {
   require is_supply(supply) and has_kinds(supply, stack)
   decreases stack.size
 
   claim stack.size == range_list(0, max_plate_kinds).sum(kind => tally(supply, stack, kind))
-  claim end_load(stack) == range_list(0, supply.size)
+  claim end_weight_of(stack) == range_list(0, supply.size)
     .sum(kind => tally(supply, stack, kind) * supply[kind].weight.units)
 
   outer = stack.last() else return
@@ -154,7 +154,7 @@ proof fn has_its_weight(supply: [Pairs], stack: [Weight], loading: Loading) {
   require is_supply(supply) and can_use(supply, loading)
   require is_part_of(supply, stack, loading) and includes(supply, stack, loading)
 
-  claim end_load(stack) == load_made(supply, loading) and can_supply(supply, stack)
+  claim end_weight_of(stack) == weight_made(supply, loading) and can_supply(supply, stack)
 
   add_up_by_kind(supply, stack)
 }
@@ -204,14 +204,15 @@ proof fn leaves_a_start(supply: [Pairs], stack: [Weight], route: Route, before: 
 
 // ## From stacks to turns
 
-// No load is listed twice, so a stack for each stop is one for each load.
-proof fn one_stack_for(planned: [(Size, Stack)], loads: [Size], wanted: Size) {
-  require loads.has(wanted)
-  require every stop, load in loads {
-    planned.count(it => it.0 == stop) == 1 and every earlier in 0..stop { loads[earlier] < load }
+// No end weight is listed twice, so a stack for each stop is one for each end weight.
+proof fn one_stack_for(planned: [(Size, Stack)], end_weights: [Size], wanted: Size) {
+  require end_weights.has(wanted)
+  require every stop, end_weight in end_weights {
+    planned.count(it => it.0 == stop) == 1
+      and every earlier in 0..stop { end_weights[earlier] < end_weight }
   }
 
-  claim planned.count(it => loads.get(it.0) == wanted) == 1
+  claim planned.count(it => end_weights.get(it.0) == wanted) == 1
 }
 
 proof fn one_turn_each(turns: [Turn], lifters: Int) {
