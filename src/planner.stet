@@ -271,7 +271,10 @@ fn Route.cost_after(self, kept: Loading, next: Loading) -> Cost {
   proved require @cost.is_small(1 << max_lifters)
 
   claim never panics
-  claim 0 <= result.left_on <= 5000 and -10_000 <= result.moved - @cost.moved <= 10_000
+
+  // This keeps the cost within `is_small`'s bounds for one more turn.
+  claim 0 <= result.left_on <= most_plates
+  claim -most_moves <= result.moved - @cost.moved <= most_moves
 
   removed = @cost.left_on - size(kept)
   added = size(next) - size(kept)
@@ -387,7 +390,7 @@ fn arrange(supply: [Pairs], inner: [Weight], layers: [Loading]) -> Stack {
 }
 
 fn size(loading: Loading) -> Size {
-  claim result == plate_count(loading) and result <= 255 * max_plate_kinds
+  claim result == plate_count(loading) and result <= most_plates
 
   loading.sum(count => Int(count))
 }

@@ -54,9 +54,17 @@ spec fn Route.ends_with_one_of(self, choices_by_stop: [List<Loading>]) -> Bool {
   link.stop < choices_by_stop.size and choices_by_stop[link.stop].has(@on_bar())
 }
 
-// These bounds are loose, and only show that a cost can't overflow.
-spec fn Cost.is_small(self, subset: Int) -> Bool {
-  0 <= @left_on <= 5000 and -10_000 * subset <= @moved <= 10_000 * subset
+// These bounds are loose, and only show that a cost can't overflow. No Loading has more plates than
+// this, since it has a u8 for each kind.
+const most_plates = 255 * max_plate_kinds
+
+// At worst, a turn takes all of one loading off, and puts all of another on.
+const most_moves = 2 * most_plates
+
+// Whether a route of at most `turns` turns could have this cost. A subset's number will do for
+// `turns`, since it's never less than the count of its stops.
+spec fn Cost.is_small(self, turns: Int) -> Bool {
+  0 <= @left_on <= most_plates and -most_moves * turns <= @moved <= most_moves * turns
 }
 
 spec fn Route.is_sound(
