@@ -86,32 +86,51 @@ fn smallest_sizes(free: [Pairs]) -> Map<Int, Int> {
   sizes
 }
 
-// Plans a random round, checks it against the model, and returns how many moves it wasted.
-fn wasted_moves(edit rng: random.Rng, lifters: Size) -> Int {
-  free = plenty.map(pairs => Pairs { ..pairs, count: rng.below(pairs.count + 1) })
+// Returns each end weight that `free` can make and a bar has room for.
+fn possible_end_weights(free: [Pairs]) -> List<Int> {
+  smallest_sizes(free)
+    .filter_map((end_weight, plates) => if plates <= 24 { end_weight } else { none })
+}
+
+// Draws a bar that has up to `most` of the free plates on it.
+fn draw_start(edit rng: random.Rng, free: [Pairs], most: Size) -> Stack {
   var shuffled = free.flat_map(pairs => List.filled(pairs.count, pairs.weight))
   rng.shuffle(edit shuffled)
-  start: Stack = shuffled.first_items(rng.below(5))
+  shuffled.first_items(rng.below(most + 1))
+}
+
+// Plans a round, and checks all but its number of moves against the model.
+fn checked_plan(bar: Weight, start: Stack, free: [Pairs], targets: [Weight]) -> List<Turn> {
+  turns = plan(bar, start, free, targets)
+  expect turns.map(planned => planned.lifter).sorted() == List.filled_by(targets.size, i => i)
+  possible = possible_end_weights(free)
+  for planned in turns {
+    target = targets[planned.lifter]
+    expect units_of(planned.stack)
+      == possible.filter(end_weight => bar.units + 2 * end_weight <= target.units).max()
+    expect free.all(pairs => planned.stack.count(plate => plate == pairs.weight) <= pairs.count)
+    expect planned.stack.all(plate => free.any(pairs => pairs.weight == plate))
+  }
+
+  turns
+}
+
+// Plans a random round in a small gym, and returns how many moves it wasted.
+fn wasted_moves(edit rng: random.Rng, lifters: Size) -> Int {
+  free = plenty.map(pairs => Pairs { ..pairs, count: rng.below(pairs.count + 1) })
+  start = draw_start(edit rng, free, 4)
   targets = List.filled_by(lifters, _ => Weight.units(2000 + 125 * rng.below(64)))
 
-  sizes = smallest_sizes(free)
-  end_weights = targets.map(target => {
-    sizes.keys().filter(end_weight => 2000 + 2 * end_weight <= target.units).max()
-      else panic("0 is an end weight")
-  })
-
-  turns = plan(20, start, free, targets)
-  expect turns.map(planned => planned.lifter).sorted() == List.filled_by(lifters, i => i)
+  turns = checked_plan(20, start, free, targets)
   var moves = 0, on_bar = copy start
   for planned in turns {
-    expect units_of(planned.stack) == end_weights[planned.lifter]
-    expect free.all(pairs => planned.stack.count(plate => plate == pairs.weight) <= pairs.count)
     change = stacks.change(on_bar, planned.stack)
     moves += change.remove.size + change.add.size
     on_bar = planned.stack
   }
 
-  moves - fewest_moves(start, free, end_weights, stack => {
+  sizes = smallest_sizes(free)
+  moves - fewest_moves(start, free, turns.map(planned => units_of(planned.stack)), stack => {
     is_tidy = sizes.get(units_of(stack)) is some(smallest) and stack.size <= smallest + 1
     is_tidy or start.first_items(stack.size).sorted() == stack.sorted()
   })
@@ -131,29 +150,14 @@ test "a plan nearly always has the fewest moves, and is never far off" {
 type PlateUnits = Int where 1 <= it <= 40
 type PairCount = Int where 0 <= it <= 26
 
-// Plans a round from a random bar, and checks all but its number of moves against the model.
+// Plans and checks a random round, from a bar that may be full.
 fn check_round(edit rng: random.Rng, free: [Pairs], lifters: Size) -> List<Turn> {
-  var shuffled = free.flat_map(pairs => List.filled(pairs.count, pairs.weight))
-  rng.shuffle(edit shuffled)
-  start: Stack = shuffled.first_items(rng.below(25))
+  start = draw_start(edit rng, free, 24)
 
   // A target may be an odd number of hundredths over the bar, or more than any stack can make.
-  end_weights = smallest_sizes(free)
-    .filter_map((end_weight, plates) => if plates <= 24 { end_weight } else { none })
-  heaviest = end_weights.max() else panic("0 is an end weight")
+  heaviest = possible_end_weights(free).max() else panic("0 is an end weight")
   targets = List.filled_by(lifters, _ => Weight.units(707 + rng.below(2 * heaviest + 50)))
-
-  turns = plan(7.07, start, free, targets)
-  expect turns.map(planned => planned.lifter).sorted() == List.filled_by(lifters, i => i)
-  for planned in turns {
-    target = targets[planned.lifter]
-    expect units_of(planned.stack)
-      == end_weights.filter(end_weight => 707 + 2 * end_weight <= target.units).max()
-    expect free.all(pairs => planned.stack.count(plate => plate == pairs.weight) <= pairs.count)
-    expect planned.stack.all(plate => free.any(pairs => pairs.weight == plate))
-  }
-
-  turns
+  checked_plan(7.07, start, free, targets)
 }
 
 test "any gym's lifters get the nearest weights" (kinds: List<(PlateUnits, PairCount)>, seed: u8) {
