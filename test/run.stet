@@ -17,6 +17,7 @@ fn decimal(hundredths: Int) -> Text { "{hundredths / 100}.{(hundredths % 100).ze
 
 // This is enough of each plate for every station to fill its bar with them.
 const plenty = 65535
+const plenty_of_each = List.filled(plate_weights.size, plenty)
 
 fn largest_gym(counts: [Int]) -> Text {
   plates = List.filled_by(
@@ -29,18 +30,26 @@ fn largest_gym(counts: [Int]) -> Text {
 
 fn long_name(number: Int) -> Text { "{number}".pad_start(32, 'x') }
 
-// Two stations have full bars. The rest are light, which keeps this quick in a development build.
-fn target(station: Int, round: Int, lifter: Int) -> Int {
-  100 * if station < 2 { 2000 - lifter * (station + 40 * round) } else { 80 + 4 * lifter + round }
+// Each `set` is a different list of targets. Two stations have full bars. The rest are light, which
+// keeps this quick in a development build.
+fn targets_for(station: Int, set: Int) -> List<Int> {
+  List.filled_by(lifters, lifter => {
+    100 * if station < 2 { 2000 - lifter * (station + 40 * set) } else { 80 + 4 * lifter + set }
+  })
 }
 
-fn lifter_words(station: Int, round: Int) -> Text {
-  List.filled_by(lifters, i => "{long_name(i)}={decimal(target(station, round, i))}").join(" ")
+fn lifter_words(targets: [Int]) -> Text {
+  List.filled_by(targets.size, lifter => "{long_name(lifter)}={decimal(targets[lifter])}").join(" ")
 }
 
-fn largest_request(station: Int, round: Int) -> Text {
-  "plan {long_name(station)} {round} {lifter_words(station, round)}"
-}
+// Round 2 goes through three more editions, and each has to be higher than the one before. These
+// are the highest that there are, so they make the longest requests and replies.
+const short_edition = 4294967295
+const stepped_back_edition = short_edition - 1
+const amended_edition = short_edition - 2
+
+// The station, round and edition that a request or a reply about round 2 begins with.
+fn round_2_words(station: Int, edition: Int) -> Text { "{long_name(station)} 2 {edition}" }
 
 // Returns each weight up to 2000 that the bar can have, with at most 24 plates at each end.
 fn possible_weights() -> List<Int> {
@@ -57,10 +66,15 @@ fn possible_weights() -> List<Int> {
   List.filled_by(fewest_pairs.size, total => total).filter(total => fewest_pairs[total] <= 24)
 }
 
-// Returns the weights in a field such as add=20,2.5.
-fn field(line: Str, name: Str) -> List<Int> {
+// Returns what follows the sign in a field such as free=4.
+fn field(line: Str, name: Str) -> Text {
   rest = line.cut_text(" {name}=").1 else panic("there's no {name} in {line}")
-  list = rest.cut(' ').0
+  rest.cut(' ').0
+}
+
+// Returns the weights in a field such as add=20,2.5.
+fn weights(line: Str, name: Str) -> List<Int> {
+  list = field(line, name)
   if list == "-" { return [] }
   list.split(',').map(number => {
     (whole, fraction) = number.cut('.')
@@ -69,21 +83,21 @@ fn field(line: Str, name: Str) -> List<Int> {
 }
 
 // Follows a plan's changes, and checks that each lifter gets the nearest possible weight.
-fn check_plan(plan: Str, station: Int, round: Int, possible: [Int]) {
+fn check_plan(plan: Str, targets: [Int], possible: [Int]) {
   lines = plan.lines()
   if lines.size != 1 + lifters or plan.size > 8000 { panic("a plan has the wrong size") }
-  var on_bar = field(lines[0], "start"), waiting = List.filled_by(lifters, lifter => lifter)
+  var on_bar = weights(lines[0], "start"), waiting = List.filled_by(lifters, lifter => lifter)
   for line in lines[1..] {
     at = waiting.find_where(lifter => line.starts_with("turn {long_name(lifter)} "))
       else panic("nobody is waiting for {line}")
-    wanted = target(station, round, waiting.remove(at))
-    for plate in field(line, "remove") {
+    wanted = targets[waiting.remove(at)]
+    for plate in weights(line, "remove") {
       if on_bar.pop() != plate { panic("that isn't the outer plate in {line}") }
     }
 
-    on_bar.extend(field(line, "add"))
+    on_bar.extend(weights(line, "add"))
     weight = 2000 + 2 * on_bar.sum()
-    if on_bar != field(line, "stack") or [weight] != field(line, "weight") {
+    if on_bar != weights(line, "stack") or [weight] != weights(line, "weight") {
       panic("the changes don't give what's stated in {line}")
     }
 
@@ -95,7 +109,9 @@ fn check_plan(plan: Str, station: Int, round: Int, possible: [Int]) {
   }
 }
 
-fn start_server(port: net.Port) -> exec.Child {
+// The server keeps its data from one start to the next. `counts` has one for each weight of plate.
+fn start_server(port: net.Port, counts: [Int]) -> exec.Child {
+  io.save("gym.json", largest_gym(counts))
   program = Env.get("PROGRAM") else panic("PROGRAM isn't set")
   command = exec.any_program(program, ["--listen", "127.0.0.1:{port}", "--gym", "gym.json"])
   :started(server) = exec.start(command, exec.Start { output: :pipe, error: :inherit })
@@ -113,55 +129,64 @@ fn ask(port: net.Port, request: Str) -> Text {
   reply.utf8_lossy()
 }
 
-// Every station asks at once.
+fn show(port: net.Port, station: Int) -> Text { ask(port, "show {long_name(station)}") }
+
+// Every station asks at once, for the set of targets that has the round's number.
 fn plan_round(port: net.Port, round: Int) -> List<Text> {
   began = Clock.monotonic()
-  plans = tasks.map_index(stations, station => ask(port, largest_request(station, round)))
+  plans = tasks.map_index(stations, station => {
+    ask(port, "plan {long_name(station)} {round} {lifter_words(targets_for(station, round))}")
+  })
+
   Console.line("round {round} took {Clock.monotonic() - began}")
   possible = possible_weights()
-  for station, plan in plans { check_plan(plan, station, round, possible) }
+  for station, plan in plans { check_plan(plan, targets_for(station, round), possible) }
 
   plans
 }
 
-// Every station at once replaces all of round 2's turns with round 3's targets, loads the last,
-// steps back to the start, and loads the last again. Returns what `show` should give for each.
+// Every station at once replaces all of round 2's turns with new targets, loads the last, steps
+// back to the start, and loads the last again. Returns what `show` should give for each.
 fn amend_load_and_step_back(port: net.Port) -> List<Text> {
   possible = possible_weights()
   tasks.map_index(stations, station => {
-    edition = "{long_name(station)} 2 4294967293"
-    plan = ask(port, "amend {edition} 0 {lifter_words(station, 3)}")
-    check_plan(plan, station, 3, possible)
-    _ = load_last_turn(port, edition)
+    targets = targets_for(station, 3)
+    plan = ask(port, "amend {round_2_words(station, amended_edition)} 0 {lifter_words(targets)}")
+    check_plan(plan, targets, possible)
+    _ = load_last_turn(port, station, amended_edition)
 
-    last_edition = "{long_name(station)} 2 4294967294"
-    stepped_back = ask(port, "back {last_edition} 0")
-    if stepped_back != plan.replace("=4294967293", "=4294967294") { panic("back changed a turn") }
-    if ask(port, "show {long_name(station)}") != stepped_back { panic("a turn is still loaded") }
-    stepped_back + load_last_turn(port, last_edition)
+    stepped_back = ask(port, "back {round_2_words(station, stepped_back_edition)} 0")
+    if stepped_back != plan.replace("={amended_edition}", "={stepped_back_edition}") {
+      panic("back changed a turn")
+    }
+
+    if show(port, station) != stepped_back { panic("a turn is still loaded") }
+    stepped_back + load_last_turn(port, station, stepped_back_edition)
   })
 }
 
-fn load_last_turn(port: net.Port, edition: Str) -> Text {
-  loaded = ask(port, "load {edition} {lifters}")
-  if loaded != "loaded {edition} {lifters}\n" { panic("not loaded: {loaded}") }
+fn load_last_turn(port: net.Port, station: Int, edition: Int) -> Text {
+  values = "{round_2_words(station, edition)} {lifters}"
+  loaded = ask(port, "load {values}")
+  if loaded != "loaded {values}\n" { panic("not loaded: {loaded}") }
   loaded
 }
 
 // How many single plates of each weight the stations hold.
 fn held_counts(port: net.Port) -> List<Int> {
-  stock = ask(port, "stock")
-  stock.lines()[1..=plate_weights.size].map(line => plenty - field(line, "free")[0] / 100)
+  ask(port, "stock").lines()[1..=plate_weights.size].map(line => {
+    plenty - (field(line, "free").to_int() else panic("there's no count in {line}"))
+  })
 }
 
-// With no plates to spare, every station at once steps back to the start, and then sends the
+// Every station at once steps back to the start and is told that it's short, and then sends the
 // longest request for the next round. Returns the replies to the backs.
 fn step_back_short(port: net.Port) -> List<Text> {
   tasks.map_index(stations, station => {
-    edition = "{long_name(station)} 2 4294967295"
-    reply = ask(port, "back {edition} 0")
-    if not reply.starts_with("short {edition} plate=") { panic("not short: {reply}") }
-    if not ask(port, "show {long_name(station)}").ends_with(reply) { panic("show isn't short") }
+    values = round_2_words(station, short_edition)
+    reply = ask(port, "back {values} 0")
+    if not reply.starts_with("short {values} plate=") { panic("not short: {reply}") }
+    if not show(port, station).ends_with(reply) { panic("show isn't short") }
 
     too_soon = "plan {long_name(station)} 3 ann="
     longest = too_soon + "60".pad_start(1024 - too_soon.size, '0')
@@ -174,44 +199,51 @@ fn step_back_short(port: net.Port) -> List<Text> {
   })
 }
 
-fn main() {
-  port = settings.port("PORT") else panic("PORT isn't set")
-  plentiful_gym = largest_gym(List.filled(plate_weights.size, plenty))
-  io.save("gym.json", plentiful_gym)
-
-  first_run = start_server(port)
-  _ = plan_round(port, 1)
-  plans = plan_round(port, 2)
-  _ = exec.stop(first_run, :kill, 10s)
-
-  second_run = start_server(port)
-  if plan_round(port, 2) != plans { panic("a restart changed a plan") }
-  if ask(port, "stock").count("\nbusy ") != stations { panic("a station isn't busy") }
-  for station, plan in plans {
-    if ask(port, "show {long_name(station)}") != plan { panic("show gave another plan") }
-  }
-
-  amended = amend_load_and_step_back(port)
-  held = held_counts(port)
-  _ = exec.stop(second_run, :kill, 10s)
-
-  io.save("gym.json", largest_gym(held))
-  third_run = start_server(port)
-  for station, shown in amended {
-    if ask(port, "show {long_name(station)}") != shown { panic("a restart undid progress") }
-  }
-
-  shorts = step_back_short(port)
-  _ = exec.stop(third_run, :kill, 10s)
-
-  io.save("gym.json", plentiful_gym)
-  fourth_run = start_server(port)
-  if step_back_short(port) != shorts { panic("a restart changed a short") }
-  if held_counts(port) != held { panic("a repeated back took plates") }
+fn clear_every_station(port: net.Port) {
   for station in 0..stations {
     if not ask(port, "clear {long_name(station)} 2").starts_with("cleared") { panic("not cleared") }
   }
 
   if ask(port, "stock").count("free={plenty}") != 16 { panic("some plates weren't freed") }
-  if exec.stop(fourth_run, :term, 10s) is not :exited(0) { panic("the server didn't stop cleanly") }
+}
+
+// Four servers run in turn on the same data. All but the last are killed.
+fn main() {
+  port = settings.port("PORT") else panic("PORT isn't set")
+
+  // The first shows that the largest rounds are planned correctly, from an empty and a loaded bar.
+  first = start_server(port, plenty_of_each)
+  _ = plan_round(port, 1)
+  plans = plan_round(port, 2)
+  _ = exec.stop(first, :kill, 10s)
+
+  // The second shows that those plans were saved, and can be amended, loaded and stepped back.
+  second = start_server(port, plenty_of_each)
+  if plan_round(port, 2) != plans { panic("a restart changed a plan") }
+  if ask(port, "stock").count("\nbusy ") != stations { panic("a station isn't busy") }
+  for station, plan in plans {
+    if show(port, station) != plan { panic("show gave another plan") }
+  }
+
+  amended = amend_load_and_step_back(port)
+  held = held_counts(port)
+  _ = exec.stop(second, :kill, 10s)
+
+  // The third shows that the progress was saved. Its gym owns only the plates that are held, so
+  // every back is short.
+  third = start_server(port, held)
+  for station, shown in amended {
+    if show(port, station) != shown { panic("a restart undid progress") }
+  }
+
+  shorts = step_back_short(port)
+  _ = exec.stop(third, :kill, 10s)
+
+  // The fourth shows that the shortages were saved, since a repeated back takes nothing though
+  // there's plenty again. It also shows that clearing frees every plate, and that it stops cleanly.
+  fourth = start_server(port, plenty_of_each)
+  if step_back_short(port) != shorts { panic("a restart changed a short") }
+  if held_counts(port) != held { panic("a repeated back took plates") }
+  clear_every_station(port)
+  if exec.stop(fourth, :term, 10s) is not :exited(0) { panic("the server didn't stop cleanly") }
 }
