@@ -3,6 +3,7 @@ import random
 import server/scenarios {
   checkpoint, power_loss, send_sigterm, set_disk_fault, start, wait, udp_connect_to, write_bytes,
 }
+import ./displays { expect_refused, refusal, restart_after_power_loss, send, send_together }
 import ./referee { Progress, Referee }
 
 with scenarios
@@ -27,17 +28,6 @@ fn with_gym(gym_file: Str, scenario: fn()) {
     scenario,
   )
 }
-
-// Returns the lines of the reply, and no lines if there wasn't one.
-fn send(request: Str, display: Str = "display") -> List<Text> {
-  udp_connect_to(display, 8090)
-  write_bytes(display, request, 5s).bytes().utf8_lossy().lines().map(line => Text(line))
-}
-
-// Both lines of a refusal. `why` is what follows the word "refused".
-fn refusal(request: Str, why: Str) -> List<Text> { ["refused {why}", "request {request}"] }
-
-fn expect_refused(request: Str, why: Str) { expect send(request) == refusal(request, why) }
 
 test "a station is told who lifts when, and what to change for each turn" {
   with_server(() => {
@@ -119,8 +109,8 @@ test "a late copy of a resent clear doesn't give the next class's plates away" {
 
 test "when stations ask for the same plates at once, only one gets them" {
   with_server(() => {
-    plans =
-      simulate(only: [], () => tasks.map(["a", "b", "c"], station => ask_for_everything(station)))
+    asked = ["plan a 1 ann=125", "plan b 1 ann=125", "plan c 1 ann=125"]
+    plans = simulate(only: [], () => send_together(asked))
     expect plans.count(plan => got_everything(plan)) == 1
     expect plans.count(plan => got_nothing(plan)) == 2
   })
@@ -129,8 +119,7 @@ test "when stations ask for the same plates at once, only one gets them" {
 test "a power failure doesn't lose a plan, or what's on the bar" {
   with_server(() => {
     plan = ask_for_everything("a")
-    power_loss()
-    start([])
+    restart_after_power_loss()
     expect got_nothing(ask_for_everything("b"))
     expect ask_for_everything("a") == plan
     expect send("plan a 2 ann=120")[1].ends_with("remove=2.5 add=- stack=20,20,10")
@@ -141,8 +130,7 @@ test "a power failure doesn't let a late plan take plates for a station that was
   with_server(() => {
     _ = ask_for_everything("a")
     expect send("clear a 1") == ["cleared a 1"]
-    power_loss()
-    start([])
+    restart_after_power_loss()
     expect ask_for_everything("a") == refusal("plan a 1 ann=125", "a 1 stale latest=1")
     expect got_everything(ask_for_everything("b"))
   })
@@ -175,9 +163,8 @@ test "only one station gets the plates if the disk fills and the reply to retry 
 test "whatever fails, a plan that was shown or counted while it was being saved is kept" {
   with_server(() => {
     asked = ["plan a 1 ann=125", "plan a 1 ann=125", "show a", "stock"]
-    replies = simulate(() => tasks.map_index(asked.size, at => send(asked[at], "display{at}")))
-    power_loss()
-    start([])
+    replies = simulate(() => send_together(asked))
+    restart_after_power_loss()
     if replies.any(reply => got_everything(reply) or reply.has("busy a 1")) {
       expect got_nothing(ask_for_everything("b"))
       expect replies.all(reply => not got_everything(reply) or reply == send("show a"))
@@ -257,17 +244,28 @@ const one_pair_each = `
   }
   `
 
+// An expected round is written as its edition 0, and this gives the same turns at a later one.
+fn at_edition(round: [Text], edition: Int) -> List<Text> {
+  ["{round[0]} edition={edition}"] + round[1..]
+}
+
 const plan_of_a: List<Text> = [
   "round a 2 bar=20 start=20,10",
   "turn bo target=80 weight=80 exact remove=- add=- stack=20,10",
   "turn ann target=60 weight=60 exact remove=10 add=- stack=20",
 ]
 
+const plan_of_a_with_ed: List<Text> =
+  plan_of_a + ["turn ed target=80 weight=80 exact remove=- add=10 stack=20,10"]
+
 const plan_of_b: List<Text> = [
   "round b 1 bar=20 start=-",
   "turn cy target=30 weight=30 exact remove=- add=5 stack=5",
   "turn di target=50 weight=30 SUBSTITUTE remove=- add=- stack=5",
 ]
+
+const plan_of_b_with_tens: List<Text> =
+  plan_of_b[..2] + ["turn di target=50 weight=50 exact remove=- add=10 stack=5,10"]
 
 // Station b has a substitute, for lack of the 10s that only station a's first turn needs.
 fn with_two_rounds(scenario: fn()) {
@@ -283,15 +281,14 @@ fn has_free(weight: Int, free: Int) -> Bool {
   send("stock").has("plate {weight} owned=2 free={free}")
 }
 
-test "a load frees plates for good, and changes nobody's plan" {
+test "a load frees plates, changes no plan, and isn't undone by a late request or a restart" {
   with_two_rounds(() => {
     expect send("load a 2 0 0") == ["loaded a 2 0 0"] and send("show a") == plan_of_a
     expect send("load a 2 0 1") == ["loaded a 2 0 1"] and has_free(10, 0)
     expect send("load a 2 0 2") == ["loaded a 2 0 2"] and has_free(10, 2) and has_free(20, 0)
     expect send("show b") == plan_of_b
 
-    power_loss()
-    start([])
+    restart_after_power_loss()
     expect send("load a 2 0 1") == ["loaded a 2 0 1"]
     expect send("plan a 2 ann=60 bo=80") == plan_of_a
     expect send("show a") == plan_of_a + ["loaded a 2 0 2"] and has_free(10, 2)
@@ -309,17 +306,11 @@ test "a load that can't be saved frees nothing, but a repeat of one that was is 
   })
 }
 
-const amended_b: List<Text> = [
-  "round b 1 bar=20 start=- edition=1",
-  "turn cy target=30 weight=30 exact remove=- add=5 stack=5",
-  "turn di target=50 weight=50 exact remove=- add=10 stack=5,10",
-]
-
 test "two stations follow and amend their rounds, through late requests and a restart" {
   with_two_rounds(() => {
     for turn in 1..=2 { expect send("load a 2 0 {turn}") == ["loaded a 2 0 {turn}"] }
     for _ in 0..2 {
-      expect send("amend b 1 1 1 di=50") == amended_b and has_free(10, 0)
+      expect send("amend b 1 1 1 di=50") == at_edition(plan_of_b_with_tens, 1) and has_free(10, 0)
     }
 
     expect send("load a 2 0 1") == ["loaded a 2 0 1"]
@@ -344,20 +335,14 @@ test "two stations follow and amend their rounds, through late requests and a re
     expect send("load b 1 1") == ["malformed expected: load STATION ROUND EDITION TURN"]
     expect send("stock") == stock
 
-    power_loss()
-    start([])
-    expect send("show b") == amended_b + ["loaded b 1 1 1"]
+    restart_after_power_loss()
+    expect send("show b") == at_edition(plan_of_b_with_tens, 1) + ["loaded b 1 1 1"]
     expect send("show a") == plan_of_a + ["loaded a 2 0 2"]
-    expect send("amend b 1 1 1 di=50") == amended_b
+    expect send("amend b 1 1 1 di=50") == at_edition(plan_of_b_with_tens, 1)
 
-    expect send("amend b 1 5 1") == ["round b 1 bar=20 start=- edition=5", amended_b[1]]
+    expect send("amend b 1 5 1") == at_edition(plan_of_b[..2], 5)
     expect has_free(10, 2)
-    expect send("amend a 2 1 2 ed=80") == [
-      "round a 2 bar=20 start=20,10 edition=1",
-      "turn bo target=80 weight=80 exact remove=- add=- stack=20,10",
-      "turn ann target=60 weight=60 exact remove=10 add=- stack=20",
-      "turn ed target=80 weight=80 exact remove=- add=10 stack=20,10",
-    ]
+    expect send("amend a 2 1 2 ed=80") == at_edition(plan_of_a_with_ed, 1)
 
     expect send("plan b 2 cy=20")
       == ["round b 2 bar=20 start=5", "turn cy target=20 weight=20 exact remove=5 add=- stack=-"]
@@ -366,11 +351,6 @@ test "two stations follow and amend their rounds, through late requests and a re
     expect send("clear b 2") == ["cleared b 2"]
     expect_refused("load b 2 0 1", "b 2 stale latest=2")
   })
-}
-
-// Each request comes from its own socket.
-fn send_together(requests: [Str]) -> List<List<Text>> {
-  tasks.map_index(requests.size, at => send(requests[at], "display{at}"))
 }
 
 test "when two amends ask for the same freed plates at once, only one gets them" {
@@ -407,14 +387,13 @@ test "a late load's refusal can't be taken for the answer to an amend" {
 test "whatever fails, a load or an amend that was answered is kept" {
   with_two_rounds(() => {
     replies = simulate(() => send_together(["load a 2 0 2", "amend b 1 1 1 di=50"]))
-    power_loss()
-    start([])
+    restart_after_power_loss()
     (a, b) = (send("show a"), send("show b"))
     if replies[0] == ["loaded a 2 0 2"] { expect a == plan_of_a + replies[0] }
     if replies[1].size > 1 { expect b == replies[1] + ["loaded b 1 1 1"] }
 
     // Station b has the 10s only if station a is known to have finished with them.
-    if b.has(amended_b[2]) { expect a.has("loaded a 2 0 2") }
+    if b.has(plan_of_b_with_tens[2]) { expect a.has("loaded a 2 0 2") }
   })
 }
 
@@ -424,7 +403,7 @@ test "an amend that can't be saved changes nothing, but a repeat of one that was
     _ = send("amend b 1 1 1 di=50")
     set_disk_fault(:full)
     expect send("amend b 1 2 1") == ["retry b 1"] and has_free(10, 0)
-    expect send("amend b 1 1 1 di=50") == amended_b
+    expect send("amend b 1 1 1 di=50") == at_edition(plan_of_b_with_tens, 1)
     set_disk_fault(:ok)
     expect send("amend b 1 2 1")[0].ends_with(" edition=2") and has_free(10, 2)
   })
@@ -432,29 +411,23 @@ test "an amend that can't be saved changes nothing, but a repeat of one that was
 
 // ## Stepping back
 
-fn edition_of_a(edition: Int) -> List<Text> {
-  [
-    "round a 2 bar=20 start=20,10 edition={edition}",
-    "turn bo target=80 weight=80 exact remove=- add=- stack=20,10",
-    "turn ann target=60 weight=60 exact remove=10 add=- stack=20",
-    "turn ed target=80 weight=80 exact remove=- add=10 stack=20,10",
-  ]
-}
-
 test "two stations step back, through late requests and a restart" {
   with_two_rounds(() => {
     expect send("clear b 2") == ["cleared b 2"]
-    expect send("amend a 2 1 2 ed=80") == edition_of_a(1)
+    expect send("amend a 2 1 2 ed=80") == at_edition(plan_of_a_with_ed, 1)
 
     expect send("load a 2 1 3") == ["loaded a 2 1 3"]
-    for _ in 0..2 { expect send("back a 2 2 1") == edition_of_a(2) }
-    expect send("show a") == edition_of_a(2) + ["loaded a 2 2 1"]
+    for _ in 0..2 {
+      expect send("back a 2 2 1") == at_edition(plan_of_a_with_ed, 2)
+    }
+
+    expect send("show a") == at_edition(plan_of_a_with_ed, 2) + ["loaded a 2 2 1"]
 
     expect_refused("load a 2 1 3", "a 2 edition latest=2")
     expect send("load a 2 2 2") == ["loaded a 2 2 2"]
-    expect send("back a 2 2 1") == edition_of_a(2)
+    expect send("back a 2 2 1") == at_edition(plan_of_a_with_ed, 2)
     shown = send("show a")
-    expect shown == edition_of_a(2) + ["loaded a 2 2 2"]
+    expect shown == at_edition(plan_of_a_with_ed, 2) + ["loaded a 2 2 2"]
 
     stock = send("stock")
     for (request, why) in [
@@ -473,10 +446,10 @@ test "two stations step back, through late requests and a restart" {
     expect send("back a 2 3") == ["malformed expected: back STATION ROUND EDITION TURN"]
     expect send("stock") == stock and send("show a") == shown
 
-    expect send("back a 2 5 0") == edition_of_a(5)
-    power_loss()
-    start([])
-    expect send("show a") == edition_of_a(5) and send("back a 2 5 0") == edition_of_a(5)
+    expect send("back a 2 5 0") == at_edition(plan_of_a_with_ed, 5)
+    restart_after_power_loss()
+    expect send("show a") == at_edition(plan_of_a_with_ed, 5)
+      and send("back a 2 5 0") == at_edition(plan_of_a_with_ed, 5)
 
     expect send("amend a 2 6 0 bo=60") == [
       "round a 2 bar=20 start=20,10 edition=6",
@@ -484,14 +457,15 @@ test "two stations step back, through late requests and a restart" {
     ]
     expect_refused("back a 2 6 0", "a 2 changed")
 
-    turns_of_b: List<Text> = [
+    fives_then_empty: List<Text> = [
+      "round b 3 bar=20 start=-",
       "turn cy target=30 weight=30 exact remove=- add=5 stack=5",
       "turn di target=20 weight=20 exact remove=5 add=- stack=-",
     ]
-    expect send("plan b 3 cy=30") == ["round b 3 bar=20 start=-", turns_of_b[0]]
-    expect send("amend b 3 1 1 di=20") == ["round b 3 bar=20 start=- edition=1"] + turns_of_b
+    expect send("plan b 3 cy=30") == fives_then_empty[..2]
+    expect send("amend b 3 1 1 di=20") == at_edition(fives_then_empty, 1)
     expect send("load b 3 1 2") == ["loaded b 3 1 2"] and has_free(5, 2)
-    expect send("back b 3 2 1") == ["round b 3 bar=20 start=- edition=2"] + turns_of_b
+    expect send("back b 3 2 1") == at_edition(fives_then_empty, 2)
     expect has_free(5, 0)
   })
 }
@@ -499,13 +473,13 @@ test "two stations step back, through late requests and a restart" {
 test "a back is short while another station holds the plates that the mistaken load freed" {
   with_two_rounds(() => {
     _ = send("load a 2 0 2")
-    expect send("amend b 1 1 1 di=50") == amended_b
+    expect send("amend b 1 1 1 di=50") == at_edition(plan_of_b_with_tens, 1)
     expect send("back a 2 1 1") == ["short a 2 1 plate=10"]
-    expect send("show a") == edition_of_a(1)[..3] + ["loaded a 2 1 2", "short a 2 1 plate=10"]
-    expect send("show b") == amended_b + ["loaded b 1 1 1"]
+    expect send("show a") == at_edition(plan_of_a, 1) + ["loaded a 2 1 2", "short a 2 1 plate=10"]
+    expect send("show b") == at_edition(plan_of_b_with_tens, 1) + ["loaded b 1 1 1"]
 
     _ = send("amend b 1 2 1")
-    expect send("back a 2 2 1") == edition_of_a(2)[..3] and has_free(10, 0)
+    expect send("back a 2 2 1") == at_edition(plan_of_a, 2) and has_free(10, 0)
   })
 }
 
@@ -513,10 +487,10 @@ test "when a back and an amend ask for the same freed plates at once, only one g
   with_two_rounds(() => {
     _ = send("load a 2 0 2")
     replies = simulate(only: [], () => send_together(["back a 2 1 1", "amend b 1 1 1 di=50"]))
-    if replies[1] == amended_b {
+    if replies[1] == at_edition(plan_of_b_with_tens, 1) {
       expect replies[0] == ["short a 2 1 plate=10"]
     } else {
-      expect replies[0] == edition_of_a(1)[..3] and replies[1] == [amended_b[0]] + plan_of_b[1..]
+      expect replies[0] == at_edition(plan_of_a, 1) and replies[1] == at_edition(plan_of_b, 1)
     }
   })
 }
@@ -525,9 +499,8 @@ test "whatever fails, a back that was answered is kept, and its copies take back
   with_two_rounds(() => {
     _ = send("load a 2 0 2")
     replies = simulate(() => send_together(["back a 2 1 0", "load a 2 1 1", "back a 2 1 0"]))
-    power_loss()
-    start([])
-    (stepped_back, shown) = (edition_of_a(1)[..3], send("show a"))
+    restart_after_power_loss()
+    (stepped_back, shown) = (at_edition(plan_of_a, 1), send("show a"))
     if replies.any(reply => reply == stepped_back) {
       expect shown[..3] == stepped_back and has_free(10, 0)
     }
@@ -545,7 +518,7 @@ test "a back that can't be saved changes nothing, but a repeat of one that was i
     expect send("show a") == stepped_back + ["loaded a 2 1 1"]
     expect send("back a 2 1 1") == stepped_back
     set_disk_fault(:ok)
-    expect send("back a 2 2 0") == edition_of_a(2)[..3]
+    expect send("back a 2 2 0") == at_edition(plan_of_a, 2)
   })
 }
 
@@ -553,7 +526,7 @@ test "after a refused back, an amend of a higher edition makes its late copies h
   with_two_rounds(() => {
     _ = send("load a 2 0 1")
     expect_refused("back a 2 1 3", "a 2 turns")
-    expect send("amend a 2 2 2 ed=80") == edition_of_a(2)
+    expect send("amend a 2 2 2 ed=80") == at_edition(plan_of_a_with_ed, 2)
     expect_refused("back a 2 1 3", "a 2 edition latest=2")
   })
 }
@@ -565,10 +538,6 @@ const heavy_then_empty: List<Text> = [
   "turn ann target=80 weight=80 exact remove=- add=- stack=20,10",
   "turn bo target=20 weight=20 exact remove=10,20 add=- stack=-",
 ]
-
-fn heavy_then_empty_at(edition: Int) -> List<Text> {
-  ["{heavy_then_empty[0]} edition={edition}"] + heavy_then_empty[1..]
-}
 
 // Station a has 20,10 on its bar for ann, and bo's turn with the empty bar is still to come.
 fn with_heavy_then_empty(scenario: fn()) {
@@ -593,9 +562,7 @@ test "a plan that's sent too soon doesn't start from a stack that isn't on the b
 }
 
 test "a back that finds its 10s gone still keeps the 20s that are on the bar" {
-  with_heavy_then_empty(() => {
-    _ = send("load a 4 0 2")
-    expect send("plan b 6 cy=40")[1].ends_with(" stack=10")
+  with_tens_gone(() => {
     reply = send("back a 4 1 1")
     expect send("plan b 7 di=60")[1].ends_with(" SUBSTITUTE remove=- add=5 stack=10,5")
     expect reply == ["short a 4 1 plate=10"]
@@ -604,10 +571,10 @@ test "a back that finds its 10s gone still keeps the 20s that are on the bar" {
 
 test "a late copy of a back to the furthest turn doesn't take back the next" {
   with_heavy_then_empty(() => {
-    expect send("back a 4 1 1") == heavy_then_empty_at(1)
+    expect send("back a 4 1 1") == at_edition(heavy_then_empty, 1)
     expect send("load a 4 1 2") == ["loaded a 4 1 2"]
-    expect send("back a 4 1 1") == heavy_then_empty_at(1)
-    expect send("show a") == heavy_then_empty_at(1) + ["loaded a 4 1 2"]
+    expect send("back a 4 1 1") == at_edition(heavy_then_empty, 1)
+    expect send("show a") == at_edition(heavy_then_empty, 1) + ["loaded a 4 1 2"]
   })
 }
 
@@ -651,9 +618,8 @@ test "two stations recover from slips, through late requests and a restart" {
       "turn di target=60 weight=50 SUBSTITUTE remove=- add=5 stack=10,5",
     ]
 
-    power_loss()
-    start([])
-    shown = heavy_then_empty_at(1) + ["loaded a 4 1 2"]
+    restart_after_power_loss()
+    shown = at_edition(heavy_then_empty, 1) + ["loaded a 4 1 2"]
     expect send("show a") == shown + short
     expect_refused("plan a 5 ann=30", "a 5 unfinished")
     expect_refused("load a 4 0 2", "a 4 edition latest=1")
@@ -667,17 +633,19 @@ test "two stations recover from slips, through late requests and a restart" {
     expect has_free(20, 2) and send("show a") == shown
     expect send("clear b 7") == ["cleared b 7"]
     expect send("back a 4 1 1") == short and has_all_free()
-    expect send("back a 4 2 1") == heavy_then_empty_at(2) and has_free(20, 0) and has_free(10, 0)
+    expect send("back a 4 2 1") == at_edition(heavy_then_empty, 2)
+      and has_free(20, 0)
+      and has_free(10, 0)
 
-    expect send("back a 4 3 1") == heavy_then_empty_at(3)
+    expect send("back a 4 3 1") == at_edition(heavy_then_empty, 3)
     expect send("load a 4 3 2") == ["loaded a 4 3 2"]
-    expect send("back a 4 3 1") == heavy_then_empty_at(3)
+    expect send("back a 4 3 1") == at_edition(heavy_then_empty, 3)
     expect send("show a").last() == "loaded a 4 3 2"
 
     expect_refused("back a 4 4 3", "a 4 turns")
-    expect send("back a 4 4 0") == heavy_then_empty_at(4)
+    expect send("back a 4 4 0") == at_edition(heavy_then_empty, 4)
     expect_refused("plan a 5 ann=30", "a 5 unfinished")
-    expect send("back a 4 5 2") == heavy_then_empty_at(5)
+    expect send("back a 4 5 2") == at_edition(heavy_then_empty, 5)
     expect send("show a").last() == "loaded a 4 5 2" and has_all_free()
 
     expect send("amend  a  4  6  2  cy=10.0\n")
@@ -722,8 +690,7 @@ test "when a short back and a plan ask for the same plates at once, only one get
 test "whatever fails, a short that was answered or shown is kept, and so are its plates" {
   with_tens_gone(() => {
     replies = simulate(() => send_together(["back a 4 1 1", "show a", "back a 4 1 1"]))
-    power_loss()
-    start([])
+    restart_after_power_loss()
     if replies.any(reply => reply.has("short a 4 1 plate=10")) {
       expect send("show a").last() == "short a 4 1 plate=10" and has_free(20, 0)
     }
@@ -762,8 +729,11 @@ test "a repeat, a short round and a clear of a round to come get their answers" 
     expect send("amend a 6 1 0 di=60 di=70") == ["malformed each lifter needs a different name"]
 
     expect send("load a 6 0 0") == ["loaded a 6 0 0"]
-    anns_turn: Text = "turn ann target=20 weight=20 exact remove=5,20 add=- stack=-"
-    expect send("plan a 7 ann=20") == ["round a 7 bar=20 start=20,5", anns_turn]
+    stripping: List<Text> = [
+      "round a 7 bar=20 start=20,5",
+      "turn ann target=20 weight=20 exact remove=5,20 add=- stack=-",
+    ]
+    expect send("plan a 7 ann=20") == stripping
     expect send("load a 7 0 1") == ["loaded a 7 0 1"]
     expect send("plan b 8 cy=90")[1].ends_with(" stack=20,10,5")
     expect send("back a 7 1 0") == ["short a 7 1 plate=20"]
@@ -772,19 +742,10 @@ test "a repeat, a short round and a clear of a round to come get their answers" 
     expect send("back a 7 1 0") == ["short a 7 1 plate=20"] and has_free(20, 2)
     expect send("back a 7 2 0") == ["short a 7 2 plate=5"] and has_free(20, 0)
 
-    power_loss()
-    start([])
-    expect send("show a") == [
-      "round a 7 bar=20 start=20,5 edition=2",
-      anns_turn,
-      "loaded a 7 2 1",
-      "short a 7 2 plate=5",
-    ]
-    expect send("amend a 7 3 1 bo=40") == [
-      "round a 7 bar=20 start=20,5 edition=3",
-      anns_turn,
-      "turn bo target=40 weight=40 exact remove=- add=10 stack=10",
-    ]
+    restart_after_power_loss()
+    expect send("show a") == at_edition(stripping, 2) + ["loaded a 7 2 1", "short a 7 2 plate=5"]
+    expect send("amend a 7 3 1 bo=40")
+      == at_edition(stripping, 3) + ["turn bo target=40 weight=40 exact remove=- add=10 stack=10"]
     expect has_free(20, 2) and send("show a").last() == "loaded a 7 3 1"
     expect_refused("back a 7 2 0", "a 7 edition latest=3")
 
@@ -932,10 +893,7 @@ test "a class can follow every reply, despite late datagrams and power failures"
       }
 
       history.push(Exchange { station, request, reply })
-      if rng.below(30) == 0 {
-        power_loss()
-        start([])
-      }
+      if rng.below(30) == 0 { restart_after_power_loss() }
 
       repeat(history, max(history.size - 1 - rng.below(8), 0))
       referee.check_stock(send("stock"))
@@ -1052,10 +1010,7 @@ fn Class.follow_turn_by_turn(self, seed: Int, sends_back: Bool) -> Tally {
 
       now_at = referee.progress(station) else panic("the station has a round")
       history.push(Sent { station, round: now_at.round, edition: now_at.edition, request, reply })
-      if rng.below(30) == 0 {
-        power_loss()
-        start([])
-      }
+      if rng.below(30) == 0 { restart_after_power_loss() }
 
       history[max(history.size - 1 - rng.below(12), 0)].send_again(referee)
       referee.check_stock(send("stock"))
@@ -1152,8 +1107,7 @@ test "an older server's data opens, and its rounds and repeats get the same answ
 
       // Any change saves the whole floor again, in today's layout.
       expect send("clear new 1") == ["cleared new 1"]
-      power_loss()
-      start([])
+      restart_after_power_loss()
       expect_old_rounds()
     },
   )
