@@ -3,8 +3,8 @@ import random
 import server/scenarios {
   checkpoint, power_loss, send_sigterm, set_disk_fault, start, wait, udp_connect_to, write_bytes,
 }
+import ./classes { Tally, crowded_class, kilogram_class, pound_class }
 import ./displays { expect_refused, refusal, restart_after_power_loss, send, send_together }
-import ./referee { Progress, Referee }
 
 with scenarios
 
@@ -805,238 +805,41 @@ test "every refusal ends with its request's own words, and no other reply does" 
 
 // ## A whole class
 
-// A gym with stations a, b and c, and the targets that its class asks for. Weights are in
-// hundredths, and a target is the heaviest bar plus fewer than `steps` steps.
-data Class { plates: List<(Int, Int)>, bars: [Int; 3], step: Int, steps: Int, requests: Int }
-
-const kilogram_class = Class {
-  plates: [(500, 6), (2000, 5), (125, 4), (1500, 4), (250, 6), (1000, 4), (2500, 1)],
-  bars: [2000, 2000, 1500],
-  step: 250,
-  steps: 40,
-  requests: 150,
-}
-
-// Station c has a 15 kg bar, so no target can be split evenly between its ends.
-const pound_class = Class {
-  plates: [(4500, 8), (3500, 3), (2500, 4), (1000, 8), (500, 6), (250, 5), (5500, 0)],
-  bars: [4500, 4500, 3307],
-  step: 500,
-  steps: 60,
-  requests: 60,
-}
-
-// There are 16 kinds of plate, and many targets would take more than 24 at each end.
-const crowded_class = Class {
-  plates: List.filled_by(16, kind => (10 + kind, 12 + kind % 3)),
-  bars: [100, 100, 101],
-  step: 2,
-  steps: 600,
-  requests: 30,
-}
-
-const station_names = ["a", "b", "c"]
-
-fn decimal(hundredths: Int) -> Text { "{hundredths / 100}.{(hundredths % 100).zero_pad(2)}" }
-
-fn Class.stations(self) -> List<(Str, Int)> {
-  List.filled_by(3, at => (station_names[at], @bars[at]))
-}
-
-fn Class.gym_file(self) -> Text {
-  plates = @plates.map(((weight, count)) => "\{\"weight\":{decimal(weight)},\"count\":{count}}")
-  stations = @stations().map(((name, bar)) => "\{\"name\":\"{name}\",\"bar\":{decimal(bar)}}")
-  "\{\"plates\":[{plates.join(",")}],\"stations\":[{stations.join(",")}]}"
-}
-
-fn Class.target(self, edit rng: random.Rng) -> Int {
-  max(@bars[0], max(@bars[1], @bars[2])) + @step * rng.below(@steps)
-}
-
-data Exchange { station: Text, request: Text, reply: List<Text> }
-
-// A station's latest request gets its first reply again, and any earlier one is refused.
-fn repeat(history: [Exchange], at: Size) {
-  Exchange { station, request, reply } = history[at]
-  if history[at + 1..].any(later => later.station == station) {
-    expect send(request)[0].contains(" stale latest=")
-  } else {
-    expect send(request) == reply
-  }
-}
-
 test "a class can follow every reply, despite late datagrams and power failures" {
   set_time_limit(120s)
   class = each(kilogram_class, pound_class, crowded_class)
-  var rng = random.new(each(1, 2, 3, 4)), referee = Referee(class.plates, class.stations())
-  var history = List<Exchange>(), turns = 0, substitutes = 0
+  seed = each(1, 2, 3, 4)
   with_gym(class.gym_file(), () => {
-    for number in 1..=class.requests {
-      station = station_names[rng.below(3)]
-      var request = "clear {station} {number}", targets = Map<Text, Int>()
-      if rng.below(6) > 0 {
-        request = "plan {station} {number}"
-        for lifter in 0..=rng.below(5) {
-          target = class.target(edit rng)
-          targets["lifter{lifter}"] = target
-          request.add(" lifter{lifter}={decimal(target)}")
-        }
-      }
+    Tally { planned_turns, substitutes, full_bars, .. } = class.follow_round_by_round(seed)
 
-      reply = send(request)
-      if targets.is_empty() {
-        expect reply == ["cleared {station} {number}"]
-        referee.strip(station)
-      } else {
-        turns += targets.size
-        substitutes += referee.follow(station, number, targets, reply)
-      }
-
-      history.push(Exchange { station, request, reply })
-      if rng.below(30) == 0 { restart_after_power_loss() }
-
-      repeat(history, max(history.size - 1 - rng.below(8), 0))
-      referee.check_stock(send("stock"))
-      for shown in station_names { referee.check_show(shown, send("show {shown}")) }
-    }
+    // The plates were scarce enough to try both outcomes often.
+    expect planned_turns / 10 < substitutes < planned_turns - planned_turns / 10
+    if class == crowded_class { expect full_bars > 0 }
   })
-
-  // The plates were scarce enough to try both outcomes often.
-  expect turns / 10 < substitutes < turns - turns / 10
-  if class == crowded_class {
-    expect history.any(
-      exchange => exchange.reply.any(line => line.cut_text("stack=").1?.count(",") == 23)
-    )
-  }
-}
-
-fn lifter_words(targets: Map<Text, Int>) -> Text {
-  targets.map((name, target) => " {name}={decimal(target)}").join("")
-}
-
-// Most of those who are still to lift stay, a few with another target, and someone may join them.
-fn Class.lifters_after(self, edit rng: random.Rng, at: Progress, turn: Int) -> Map<Text, Int> {
-  var targets = Map<Text, Int>()
-  for (name, target) in at.lifters[turn..] {
-    choice = rng.below(6)
-    if choice > 0 {
-      targets[name] = if choice == 1 { @target(edit rng) } else { target }
-    }
-  }
-
-  lifters = turn + targets.size
-  if lifters == 0 or (lifters < 8 and rng.below(3) == 0) {
-    targets["late{at.edition}"] = @target(edit rng)
-  }
-
-  targets
-}
-
-// A request that worked, with the round and edition that it left its station on.
-data Sent { station: Text, round: Int, edition: Int, request: Text, reply: List<Text> }
-
-fn Sent.send_again(self, referee: Referee) {
-  at = referee.progress(@station) else panic("the station has a round")
-  expect send(@request)
-    == if at.round > @round {
-      refusal(@request, "{@station} {@round} stale latest={at.round}")
-    } else if at.edition > @edition {
-      refusal(@request, "{@station} {@round} edition latest={at.edition}")
-    } else {
-      @reply
-    }
-}
-
-// How often an amend improved a substitute, a plan came too soon, and a back worked or found its
-// plates gone.
-data Tally { improved: Int = 0, too_soon: Int = 0, stepped_back: Int = 0, plates_gone: Int = 0 }
-
-fn Class.follow_turn_by_turn(self, seed: Int, sends_back: Bool) -> Tally {
-  var rng = random.new(seed), referee = Referee(@plates, @stations())
-  var history = List<Sent>(), tally = Tally {}
-  with_gym(@gym_file(), () => {
-    for number in 1..=3 * @requests {
-      station = station_names[rng.below(3)]
-      choice = rng.below(if sends_back { 8 } else { 5 })
-      (request, reply) = match referee.progress(station) {
-        some(at) if choice < 2 => {
-          turn = rng.below(at.lifters.size + 1)
-          values = "{station} {at.round} {at.edition} {turn}"
-          answer = send("load {values}")
-          expect answer == ["loaded {values}"]
-          referee.load(station, turn)
-          ("load {values}", answer)
-        }
-        some(at) if choice < 4 => {
-          edition = at.edition + 1 + rng.below(2)
-          turn = min(at.loaded + rng.below(2), at.lifters.size)
-          targets = @lifters_after(edit rng, at, turn)
-          amend = "amend {station} {at.round} {edition} {turn}{lifter_words(targets)}"
-          answer = send(amend)
-          tally.improved += referee.amend(station, edition, turn, targets, answer)
-          (amend, answer)
-        }
-        some(at) if choice > 4 => {
-          edition = at.edition + 1 + rng.below(2)
-          is_earlier = choice < 7 and at.loaded > 0
-          turn = rng.below(if is_earlier { at.loaded } else { at.lifters.size + 1 })
-          back = "back {station} {at.round} {edition} {turn}"
-          answer = send(back)
-          if referee.step_back(station, edition, turn, answer) {
-            tally.stepped_back += 1
-          } else {
-            tally.plates_gone += 1
-          }
-
-          (back, answer)
-        }
-        else => {
-          targets =
-            Map.of_pairs(List.filled_by(1 + rng.below(6), i => ("lifter{i}", @target(edit rng))))
-          plan = "plan {station} {number}{lifter_words(targets)}"
-          if referee.progress(station) is some(at) and at.is_unfinished {
-            tally.too_soon += 1
-            expect_refused(plan, "{station} {number} unfinished")
-            referee.check_show(station, send("show {station}"))
-            _ = send("load {station} {at.round} {at.edition} {at.lifters.size}")
-            referee.load(station, at.lifters.size)
-          }
-
-          answer = send(plan)
-          _ = referee.follow(station, number, targets, answer)
-          (plan, answer)
-        }
-      }
-
-      now_at = referee.progress(station) else panic("the station has a round")
-      history.push(Sent { station, round: now_at.round, edition: now_at.edition, request, reply })
-      if rng.below(30) == 0 { restart_after_power_loss() }
-
-      history[max(history.size - 1 - rng.below(12), 0)].send_again(referee)
-      referee.check_stock(send("stock"))
-      for shown in station_names { referee.check_show(shown, send("show {shown}")) }
-    }
-  })
-
-  tally
 }
 
 test "a class can load and amend its turns, despite late datagrams and power failures" {
   set_time_limit(120s)
   class = each(kilogram_class, pound_class, crowded_class)
-  tally = class.follow_turn_by_turn(each(1, 2), sends_back: false)
-  expect tally.too_soon > 0
+  seed = each(1, 2)
+  with_gym(class.gym_file(), () => {
+    tally = class.follow_turn_by_turn(seed, sends_back: false)
+    expect tally.too_soon > 0
 
-  // Plates were freed that a substitute could use. The crowded class's substitutes are mostly for
-  // full bars and odd hundredths, which more plates don't help.
-  if class != crowded_class { expect tally.improved > 0 }
+    // Plates were freed that a substitute could use. The crowded class's substitutes are mostly for
+    // full bars and odd hundredths, which more plates don't help.
+    if class != crowded_class { expect tally.improved > 0 }
+  })
 }
 
 test "a class can step back too, unless its plates have gone" {
   set_time_limit(120s)
   class = each(kilogram_class, pound_class, crowded_class)
-  tally = class.follow_turn_by_turn(each(1, 2), sends_back: true)
-  expect tally.stepped_back > 0 and tally.plates_gone > 0
+  seed = each(1, 2)
+  with_gym(class.gym_file(), () => {
+    tally = class.follow_turn_by_turn(seed, sends_back: true)
+    expect tally.stepped_back > 0 and tally.plates_gone > 0
+  })
 }
 
 // ## An older server's data
