@@ -54,13 +54,25 @@ pub fn pairs_held(stations: Stations, weight: Weight) -> Size {
   stations.sum(station => station.pairs_held(weight))
 }
 
-// Whether the stock lists every plate that the station holds. The gym's file may have dropped the
-// other plates in its round, which were only for earlier turns, or which a short round lacks.
+// Whether the stock lists every plate that the station holds. The gym's file may have dropped
+// others in its round, which were only for earlier turns.
 fn Station.uses_only(self, stock: Stock) -> Bool {
   :lifting(round) = @activity else return true
-  every turns in 0..=round.turns.size {
-    round.stack_after(turns).all(plate => lists(stock, plate) or round.pairs_held(plate) == 0)
+  lists_turns_to_come(stock, round) and lists_earlier_plates(stock, round)
+}
+
+// A round holds every plate of its furthest loaded turn and the later ones.
+fn lists_turns_to_come(stock: Stock, round: Round) -> Bool {
+  every turns in round.loaded..=round.turns.size {
+    round.stack_after(turns).all(plate => lists(stock, plate))
   }
+}
+
+// A short round also holds plates for earlier turns, but only those that were free. So its stacks
+// don't tell which, and the ones that it lacks needn't be listed.
+fn lists_earlier_plates(stock: Stock, round: Round) -> Bool {
+  shortage = round.shortage else return true
+  shortage.free.all(pairs => lists(stock, pairs.weight) or round.pairs_held(pairs.weight) == 0)
 }
 
 fn lists(stock: Stock, weight: Weight) -> Bool { stock.any(plates => plates.weight == weight) }
